@@ -1,0 +1,140 @@
+// Works out how two people are related, from the records alone.
+import ./family { Family, Id, Line, is_line }
+
+// One way of being related: two lines of descent that meet at a shared ancestor. `up` begins with
+// `from` or a spouse of theirs, and `down` with `to` or a spouse of theirs.
+pub data Tie { from: Id, up: Line, down: Line, to: Id } where up.size >= 1 and down.size >= 1
+
+// This is what it means for a tie to be true. Everything below is proved against it.
+pub spec fn is_tie(family: Family, from: Id, to: Id, tie: Tie) -> Bool {
+  tie.from == from
+    and tie.to == to
+    and starts_from(family, from, tie.up)
+    and starts_from(family, to, tie.down)
+    and tie.up[tie.up.size - 1] == tie.down[tie.down.size - 1]
+}
+
+spec fn starts_from(family: Family, id: Id, line: [Id]) -> Bool {
+  is_line(family, line)
+    and (line[0] == id or (family.spouses.get(id) is some(spouses) and spouses.has(line[0])))
+}
+
+pub fn Tie.marriages(self) -> Int {
+  (if @up[0] == @from { 0 } else { 1 }) + (if @down[0] == @to { 0 } else { 1 })
+}
+
+// Going to a parent, a child or a spouse is one step.
+pub fn Tie.steps(self) -> Int { @up.size - 1 + @down.size - 1 + @marriages() }
+
+// Whether the two lines come down from different couples, who have only the ancestor in common.
+pub fn Tie.is_half(self, family: Family) -> Bool {
+  if @up.size < 2 or @down.size < 2 { return false }
+  one = family.people.get(@up[@up.size - 2]) else return false
+  other = family.people.get(@down[@down.size - 2]) else return false
+  one.parents != other.parents
+}
+
+// Everyone on the way from one person to the other, including both.
+pub fn Tie.path(self) -> List<Id> {
+  var path = @up + @down[..@down.size - 1].reversed()
+  if @up[0] != @from { path.insert(0, @from) }
+  if @down[0] != @to { path.push(@to) }
+  path
+}
+
+// The shared ancestor's position in the path.
+pub fn Tie.summit(self) -> Size {
+  if @up[0] == @from { @up.size - 1 } else { @up.size }
+}
+
+fn lines_from_couple(family: Family, id: Id) -> List<Line> {
+  require id < family.size()
+  claim every line in result { starts_from(family, id, line) }
+  claim every line: Line {
+    if starts_from(family, id, line) { result.has(line) }
+  }
+
+  family.lines_from(id) + family.spouses[id].flat_map(spouse => family.lines_from(spouse))
+}
+
+// Returns every way in which two people are related, however distant or roundabout.
+pub fn ties(family: Family, from: Id, to: Id) -> List<Tie> {
+  require from < family.size() and to < family.size()
+  claim every tie in result { is_tie(family, from, to, tie) }
+  claim every tie: Tie {
+    if is_tie(family, from, to, tie) { result.has(tie) }
+  }
+
+  downs = lines_from_couple(family, to)
+  lines_from_couple(family, from).flat_map(up => ties_along(from, up, downs, to))
+}
+
+fn ties_along(from: Id, up: Line, downs: [Line], to: Id) -> List<Tie> {
+  require up.size >= 1 and every down in downs { down.size >= 1 }
+  claim every tie: Tie {
+    result.has(tie)
+      == (tie.from == from
+        and tie.up == up
+        and downs.has(tie.down)
+        and tie.to == to
+        and meet(up, tie.down))
+  }
+
+  downs.filter(down => meet(up, down)).map(down => Tie { from, up, down, to })
+}
+
+fn meet(up: [Id], down: [Id]) -> Bool { up.last() == down.last() }
+
+// The closest tie has the fewest steps. Among those, blood comes before marriage, and then a full
+// relative before a half one.
+fn remoteness(family: Family, tie: Tie) -> Int {
+  tie.steps() * 8 + tie.marriages() * 2 + (if tie.is_half(family) { 1 } else { 0 })
+}
+
+// Returns none only if the two aren't related at all.
+pub fn closest(family: Family, from: Id, to: Id) -> Tie? {
+  require from < family.size() and to < family.size()
+  claim if result is some(best) { is_tie(family, from, to, best) }
+  claim every tie: Tie {
+    if is_tie(family, from, to, tie) {
+      result is some(best)
+        and best.steps() <= tie.steps()
+        and (best.steps() < tie.steps() or best.marriages() <= tie.marriages())
+    }
+  }
+
+  ties(family, from, to).min_by(tie => remoteness(family, tie))
+}
+
+// Sisters share their grandparents, but that doesn't make them cousins, and a father isn't also his
+// daughter's stepfather. Such ties take a detour.
+fn Tie.takes_detour(self, family: Family) -> Bool {
+  path = @path()
+  Set.of(path).size < path.size
+    or (@down.size == 1
+      and @up.size > 1
+      and @down[0] != @to
+      and family.is_parent(@to, @up[@up.size - 2]))
+    or (@up.size == 1
+      and @down.size > 1
+      and @up[0] != @from
+      and family.is_parent(@from, @down[@down.size - 2]))
+}
+
+// Full relatives have a tie through each of a couple, and those two are one relationship.
+fn Tie.route(self) -> List<Id> {
+  var path = @path()
+  if @up.size > 1 and @down.size > 1 { _ = path.remove(@summit()) }
+  path
+}
+
+// Returns each separate relationship between two people, with the closest first.
+pub fn relationships(family: Family, from: Id, to: Id) -> List<Tie> {
+  var found = List<Tie>()
+  for tie in ties(family, from, to).sorted_by(tie => remoteness(family, tie)) {
+    if tie.takes_detour(family) or found.any(other => other.route() == tie.route()) { continue }
+    found.push(tie)
+  }
+
+  found
+}
