@@ -1,4 +1,5 @@
 // The family's records: who everyone's parents are, and whom they married.
+import ./looks { HairColor, Looks, Style }
 
 // A person's place in the records.
 pub type Id = Size
@@ -6,8 +7,37 @@ pub type Id = Size
 pub type Sex = female | male
 pub data Parents { mother: Id, father: Id }
 
-// Someone who married into the family has no recorded parents.
-pub data Person { name: Text, sex: Sex, parents: Parents? = none }
+// The founders are generation 0.
+pub const generation_count = 8
+
+pub data Person {
+  name: Text,
+  surname: Text = "",
+  sex: Sex,
+  parents: Parents? = none,  // Someone who married into the family has none on record.
+  generation: Int = 0,
+  looks: Looks = Looks {},
+  style: Style = Style {},
+}
+
+// The first four generations are long gone, and attend as their portraits.
+pub type Age = portrait | elder | older | adult | child
+
+pub table age_of(generation: Int) -> Age {
+  0..=3 => :portrait
+  4     => :elder
+  5     => :older
+  6     => :adult
+  else  => :child
+}
+
+pub fn Person.age(self) -> Age { age_of(@generation) }
+pub fn Person.full_name(self) -> Text { "{@name} {@surname}" }
+
+// The color that the hair is today, which may not be the one that it passed down.
+pub fn Person.hair_color(self) -> HairColor {
+  if @age() == :elder { :white } else { @looks.hair_color }
+}
 
 // Nobody can be recorded before their parents, which is why nobody is their own ancestor.
 pub type Family { pub readonly people: List<Person>, pub readonly spouses: List<List<Id>> }

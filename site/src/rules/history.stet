@@ -1,0 +1,127 @@
+// Makes up eight generations of marriages and children. The same seed gives the same family.
+import random { Rng }
+import ./family { Family, Id, Parents, Person, Sex, age_of, generation_count }
+import ./kinship
+import ./looks
+import ./names
+
+// How many children each generation has. With those who marry in, that's about 3,000 guests.
+const births = [4, 12, 34, 96, 260, 600, 1150]
+const most_children = 5
+
+// The chance that someone in each generation stays single.
+const single_chances = [0.0, 0.0, 0.05, 0.08, 0.1, 0.12, 0.22]
+
+const remarriage_chance = 0.08
+const same_sex_chance = 0.03
+
+// Now and then two distant cousins marry, which is how guests come to be related twice over.
+// Third cousins are eight steps apart.
+const cousin_chance = 0.06
+const fewest_steps_to_marry = 8
+
+// `kin` was born into the family. `spouse` may have been too.
+data Couple { kin: Id, spouse: Id }
+
+type History { family: Family, rng: Rng, taken_names: Set<Text> = Set() }
+
+pub fn generate(seed: Int) -> Family {
+  var history = History { family: Family(), rng: random.new(seed) }
+  founder = history.add_newcomer(:female, 0)
+  var children = history.raise_children([history.marry_newcomer(founder, :male)], births[0])
+  for generation in 1..generation_count - 1 {
+    couples = history.marry_off(children, single_chances[generation])
+    children = history.raise_children(couples, births[generation])
+  }
+
+  history.family
+}
+
+// Returns the new couples who can have children.
+fn History.marry_off(edit self, generation: [Id], single_chance: F64) -> List<Couple> {
+  var couples = List<Couple>()
+  for kin in generation {
+    if not @family.spouses[kin].is_empty() or @rng.chance(single_chance) { continue }
+    sex = @family.people[kin].sex
+
+    if @rng.chance(cousin_chance) and @meet_cousin(kin, generation) is some(spouse) {
+      @family.marry(kin, spouse)
+      couples.push(Couple { kin, spouse })
+    } else if age_of(@family.people[kin].generation) != :portrait and @rng.chance(same_sex_chance) {
+      _ = @marry_newcomer(kin, sex)
+    } else {
+      couples.push(@marry_newcomer(kin, opposite(sex)))
+      if @rng.chance(remarriage_chance) { couples.push(@marry_newcomer(kin, opposite(sex))) }
+    }
+  }
+
+  couples
+}
+
+fn opposite(sex: Sex) -> Sex {
+  if sex == :female { :male } else { :female }
+}
+
+fn History.meet_cousin(edit self, kin: Id, generation: [Id]) -> Id? {
+  suitors = @rng.sample(generation, 4)
+  suitors.first_where(suitor => can_marry(@family, kin, suitor))
+}
+
+fn can_marry(family: Family, kin: Id, suitor: Id) -> Bool {
+  family.spouses[suitor].is_empty()
+    and family.people[suitor].sex != family.people[kin].sex
+    and kinship.ties(family, kin, suitor).all(tie => tie.steps() >= fewest_steps_to_marry)
+}
+
+fn History.marry_newcomer(edit self, kin: Id, sex: Sex) -> Couple {
+  spouse = @add_newcomer(sex, @family.people[kin].generation)
+  @family.marry(kin, spouse)
+  Couple { kin, spouse }
+}
+
+// Every couple has one child, and the rest of the total are shared out by lot.
+fn History.raise_children(edit self, couples: [Couple], total: Int) -> List<Id> {
+  var lots = List.filled_by(couples.size * (most_children - 1), lot => lot % couples.size)
+  @rng.shuffle(edit lots)
+  lots.truncate(total - couples.size)
+
+  var counts = List.filled(couples.size, 1)
+  for lot in lots { counts[lot] += 1 }
+
+  var children = List<Id>()
+  for index, couple in couples {
+    for _ in 0..counts[index] { children.push(@add_child(couple)) }
+  }
+
+  children
+}
+
+fn History.add_child(edit self, couple: Couple) -> Id {
+  kin = copy @family.people[couple.kin]
+  parents = if kin.sex == :female {
+    Parents { mother: couple.kin, father: couple.spouse }
+  } else {
+    Parents { mother: couple.spouse, father: couple.kin }
+  }
+
+  inherited = looks.inherit(kin.looks, @family.people[couple.spouse].looks, edit @rng)
+  sex = looks.pick(Sex.all, edit @rng)
+  @add(sex, kin.generation + 1, copy @family.people[parents.father].surname, parents, inherited)
+}
+
+fn History.add_newcomer(edit self, sex: Sex, generation: Int) -> Id {
+  @add(sex, generation, names.any_surname(edit @rng), none, looks.newcomer(edit @rng))
+}
+
+fn History.add(
+  edit self,
+  sex: Sex,
+  generation: Int,
+  surname: Text,
+  parents: Parents?,
+  face: looks.Looks,
+) -> Id {
+  name = names.christen(sex, generation, surname, edit @taken_names, edit @rng)
+  style = looks.any_style(sex == :male and age_of(generation) != :child, edit @rng)
+  @family.add(Person { name, surname, sex, parents, generation, looks: face, style })
+}
