@@ -55,6 +55,7 @@ fn comes_after_parents(person: Person, id: Id) -> Bool {
 pub fn Family.new() -> Family { Family { people: [], spouses: [] } }
 
 pub fn Family.size(self) -> Size { @people.size }
+pub fn Family.ids(self) -> List<Id> { List.filled_by(@people.size, id => id) }
 
 pub fn Family.add(edit self, take person: Person) -> Id {
   require comes_after_parents(person, @people.size)

@@ -1,0 +1,63 @@
+// One reunion: a family, where they sit, and which of them is the player.
+import random
+import ./family { Family, Id, Person }
+import ./history
+import ./kinship { Tie }
+import ./seating { Seat, Seating }
+import ./terms
+
+pub type Reunion {
+  pub readonly seed: Int,
+  pub readonly family: Family,
+  pub readonly seating: Seating,
+  pub readonly player: Id,
+  // All the things that each guest is to the player, with the closest first.
+  pub readonly relations: List<List<Text>>,
+}
+  claim @seating.seat_of.size == @family.size() and @relations.size == @family.size()
+
+pub fn generate(seed: Int) -> Reunion {
+  family = history.generate(seed)
+  Reunion(family, choose_player(family, seed), seed: seed)
+}
+
+pub fn Reunion.new(take family: Family, player: Id, seed: Int = 0) -> Reunion {
+  relations = List.filled_by(family.size(), id => relations_to(family, player, id))
+  Reunion { seed, seating: seating.arrange(family), family, player, relations }
+}
+
+fn relations_to(family: Family, player: Id, guest: Id) -> List<Text> {
+  kinship.relationships(family, player, guest).map(tie => terms.term(family, tie))
+}
+
+// The player is a single young woman with a sibling and a first cousin. She comes from the middle
+// of her generation, so that the table runs a long way to each side of her.
+fn choose_player(family: Family, seed: Int) -> Id {
+  peers = family.ids()
+    .filter(id => family.people[id].age() == :adult and family.people[id].parents is not none)
+  var candidates = peers[peers.size / 4..peers.size * 3 / 4].filter(
+    id => family.people[id].sex == :female and family.spouses[id].is_empty()
+  )
+  var rng = random.stream(seed, 0)
+  rng.shuffle(edit candidates)
+  candidates.first_where(id => has_company(family, id, peers)) else candidates[0]
+}
+
+fn has_company(family: Family, id: Id, peers: [Id]) -> Bool {
+  nearby = peers.filter(peer => (Int(peer) - id).abs() <= 10)
+  relations = nearby.flat_map(peer => relations_to(family, id, peer))
+  relations.count(it => it == "first cousin") >= 3
+    and (relations.has("sister") or relations.has("brother"))
+}
+
+pub fn Reunion.size(self) -> Size { @family.size() }
+pub fn Reunion.person(self, id: Id) -> read Person { @family.people[id] }
+pub fn Reunion.seat(self, id: Id) -> Seat { @seating.seat_of[id] }
+
+pub fn Reunion.tie(self, from: Id, to: Id) -> Tie {
+  kinship.closest(@family, from, to)
+    else panic("every guest descends from the founders, or married someone who does")
+}
+
+// What `to` is to `from`, by their closest tie.
+pub fn Reunion.term(self, from: Id, to: Id) -> Text { terms.term(@family, @tie(from, to)) }
