@@ -1,0 +1,104 @@
+// Describes a guest, one detail at a time, until the description fits nobody else.
+import ./family { Id, Sex }
+import ./looks { HairColor, HairTexture, Nose, Outfit }
+import ./reunion { Reunion }
+import ./seating { Seat }
+import ./terms { by_sex }
+
+pub type Clue =
+  | relation(Text)
+  | sex(sex: Sex, is_child: Bool)
+  | hair_color(HairColor)
+  | hair_texture(HairTexture)
+  | nose(Nose)
+  | outfit(Outfit)
+  | glasses(Bool)
+  | grandparent(Id)
+  | name(Text)
+  | seat(Seat)
+
+// A guest fits a relation even if they also have a closer one, so no reading of an errand finds
+// a second guest.
+pub fn fits(reunion: Reunion, guest: Id, clue: Clue) -> Bool {
+  person = reunion.family.people.get(guest) else return false
+  match clue {
+    :relation(term) => reunion.relations[guest].has(term)
+    :sex(sex, is_child) => person.sex == sex and (person.age() == :child) == is_child
+    :hair_color(color) => person.hair_color() == color
+    :hair_texture(texture) => person.looks.hair_texture == texture
+    :nose(nose) => person.looks.nose == nose
+    :outfit(outfit) => person.style.outfit == outfit
+    :glasses(has_glasses) => person.style.has_glasses == has_glasses
+    :grandparent(elder) => person.parents is some(parents)
+      and (reunion.family.is_parent(elder, parents.mother)
+        or reunion.family.is_parent(elder, parents.father))
+    :name(name) => person.name == name
+    :seat(seat) => reunion.seat(guest) == seat
+  }
+}
+
+pub spec fn fits_all(reunion: Reunion, guest: Id, clues: [Clue]) -> Bool {
+  every clue in clues { fits(reunion, guest, clue) }
+}
+
+// Takes each of the `details` in turn that's true of the target and rules somebody out. If they run
+// out too soon, the seat number settles it.
+pub fn describe(reunion: Reunion, target: Id, details: [Clue]) -> List<Clue> {
+  require target < reunion.size()
+  claim every guest in 0..reunion.size() { fits_all(reunion, guest, result) == (guest == target) }
+
+  var clues = List<Clue>(), others = reunion.family.ids().filter(guest => guest != target)
+  for clue in details {
+    invariant fits_all(reunion, target, clues)
+    invariant every guest in 0..reunion.size() {
+      if guest != target and fits_all(reunion, guest, clues) { others.has(guest) }
+    }
+
+    remaining = others.filter(guest => fits(reunion, guest, clue))
+    if fits(reunion, target, clue) and remaining.size < others.size {
+      clues.push(clue)
+      others = remaining
+    }
+  }
+
+  if not others.is_empty() { clues.push(:seat(reunion.seat(target))) }
+  clues
+}
+
+// Everyone who fits all of the clues.
+pub fn suspects(reunion: Reunion, clues: [Clue]) -> List<Id> {
+  claim every guest in 0..reunion.size() { result.has(guest) == fits_all(reunion, guest, clues) }
+
+  reunion.family.ids().filter(guest => clues.all(clue => fits(reunion, guest, clue)))
+}
+
+// What can be told about a guest by looking at them.
+pub fn appearance(reunion: Reunion, guest: Id) -> List<Clue> {
+  person = reunion.person(guest)
+  [
+    :hair_color(person.hair_color()),
+    :hair_texture(person.looks.hair_texture),
+    :nose(person.looks.nose),
+    :outfit(person.style.outfit),
+    :glasses(person.style.has_glasses),
+    :sex(person.sex, person.age() == :child),
+  ]
+}
+
+// The words that follow "someone who".
+pub fn words(reunion: Reunion, clue: Clue) -> Text {
+  match clue {
+    :relation(term) => "is your {term}"
+    :sex(sex, true) => "is a {by_sex(sex, "girl", "boy")}"
+    :sex(sex, false) => "is a {by_sex(sex, "woman", "man")}"
+    :hair_color(color) => "has {color.name} hair"
+    :hair_texture(texture) => "has {texture.name} hair"
+    :nose(nose) => "has a {nose.words} nose"
+    :outfit(outfit) => "is wearing {outfit.name}"
+    :glasses(true) => "wears glasses"
+    :glasses(false) => "has no glasses"
+    :grandparent(elder) => "is a grandchild of {reunion.person(elder).full_name()}"
+    :name(name) => "is called {name}"
+    :seat(seat) => "sits in seat {(seat + 1).with_commas()}"
+  }
+}

@@ -1,0 +1,68 @@
+// The errands of the meal. They begin close to home, and go on for as long as the player likes.
+import random { Rng }
+import ./clues { Clue, fits_all }
+import ./family { Id }
+import ./looks { pick }
+import ./reunion { Reunion }
+
+// Each dish goes to this relation on its first round, if the player has one.
+pub table Dish | relation: Str {
+  bread        | "first cousin"
+  gravy        | "second cousin once removed"
+  tea          | "great-aunt"
+  flowers      | "great-great-great-grandmother"
+  peas         | "second cousin's husband"
+  lemonade     | "third cousin twice removed"
+  pie          | "fourth cousin"
+  cake         | "fifth cousin once removed"
+}
+
+pub fn dish_for(number: Size) -> Dish { Dish.all[number % Dish.all.size] }
+
+pub data Errand { dish: Dish, target: Id, clues: List<Clue> }
+
+// Errands are numbered from 0, and a reunion always has the same ones.
+pub fn errand(reunion: Reunion, number: Size) -> Errand {
+  claim every guest in 0..reunion.size() {
+    fits_all(reunion, guest, result.clues) == (guest == result.target)
+  }
+
+  var rng = random.stream(reunion.seed, number + 1)
+  target = choose_target(reunion, number, edit rng)
+  Errand {
+    dish: dish_for(number),
+    target,
+    clues: clues.describe(reunion, target, details(reunion, target, edit rng)),
+  }
+}
+
+fn choose_target(reunion: Reunion, number: Size, edit rng: Rng) -> Id {
+  guests = reunion.family.ids().filter(id => id != reunion.player)
+  if Dish.all.get(number) is some(dish) {
+    wanted = guests.filter(id => reunion.relations[id][0] == dish.relation)
+    if not wanted.is_empty() { return pick(wanted, edit rng) }
+  }
+
+  // Most guests are distant cousins, so it's the relation that's drawn first.
+  var relations = List<Text>()
+  for id in guests {
+    if not relations.has(reunion.relations[id][0]) { relations.push(reunion.relations[id][0]) }
+  }
+
+  relation = pick(relations, edit rng)
+  pick(guests.filter(id => reunion.relations[id][0] == relation), edit rng)
+}
+
+// The relation always comes first. A crowded errand gets as far as naming a grandparent, which
+// says where along the table to look.
+fn details(reunion: Reunion, target: Id, edit rng: Rng) -> List<Clue> {
+  var found = clues.appearance(reunion, target)
+  rng.shuffle(edit found)
+  if grandparent(reunion, target) is some(elder) { found.insert(2, :grandparent(elder)) }
+  [Clue.relation(reunion.relations[target][0])] + found + [Clue.name(reunion.person(target).name)]
+}
+
+fn grandparent(reunion: Reunion, guest: Id) -> Id? {
+  line = try reunion.family.lines_from(guest).first_where(line => line.size == 3)
+  line[2]
+}
