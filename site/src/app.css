@@ -1,0 +1,14 @@
+.reunion { display: flex; flex-direction: column; height: 100dvh; overflow: clip; background: var(--paper); color: var(--ink) }
+
+header {
+  display: flex;
+  flex: none;
+  align-items: center;
+  gap: 8px;
+  height: 52px;
+  padding: 0 16px;
+}
+
+hgroup { display: flex; flex: 1; align-items: baseline; gap: 14px; min-width: 0; white-space: nowrap }
+h1 { margin: 0; font-size: 1.4rem; color: var(--wine) }
+hgroup p { margin: 0; color: var(--faded-ink); font-size: 0.9rem }

@@ -1,0 +1,14 @@
+// The reunion that's on the page. Its seed is in the address, so a link leads to the same family.
+import router
+import ../rules/reunion { generate }
+
+pub const largest_seed = 999_999
+const first_seed = 1
+
+pub live seed = seed_in(router.query("family")) else first_seed
+pub live reunion = generate(@seed)
+
+fn seed_in(text: Text?) -> Int? {
+  number = try (try text).to_int()
+  if 0 <= number <= largest_seed { number } else { none }
+}
