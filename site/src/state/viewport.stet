@@ -1,5 +1,7 @@
 // The size of the stage, and where the camera is.
-import ../rules/camera { Camera, Frame, middle_of }
+import extra/gestures { Motion }
+import ../rules/camera { Camera, Frame, eased, middle_of }
+import ../rules/seating { Seat }
 import ./party
 
 var window_size = Window.size()
@@ -23,14 +25,79 @@ fn stage_height(width: F64, height: F64) -> F64 {
   max(if is_phone { height * 0.42 } else { height - 330.0 }, 240.0).round()
 }
 
-pub live camera = Camera {
-  center: middle_of(party.reunion.seat(party.reunion.player)),
-  scale: @frame.near_scale(),
+// The camera is at the player's seat until it's moved, and goes back there for a new family.
+var aim: Camera? = none
+
+task start_at_home {
+  restart on party.seed
+
+  stop()
+  @aim = none
+}
+
+live home = standing_at(party.reunion.seat(party.reunion.player))
+pub live camera = (@aim else @home).within(@frame)
+
+pub fn standing_at(seat: Seat) -> Camera {
+  Camera { center: middle_of(seat), scale: @frame.near_scale() }
 }
 
 // The table is drawn in units of a hundredth of a seat. This is how many pixels high one of them
-// is.
-pub live unit = @camera.scale / 100.0
+// is. From far off the guests get thinner but no shorter, so that the table is still there to see.
+pub live unit = max(@camera.scale / 100.0, 0.15)
 
 // Where the far edge of the tabletop is on the stage.
 pub live table_y = @frame.height - 150.0 * @unit
+
+// Where the camera will be once it has landed. Presses that come quickly add up from here.
+var destination: Camera? = none
+pub live heading = if fly_to.running { @destination else @camera } else { @camera }
+
+pub fn stop() {
+  fly_to.stop()
+  coast.stop()
+}
+
+pub fn follow(motion: Motion) {
+  stop()
+  @aim = @camera.moved(motion.x, motion.dx, motion.scale, @frame)
+}
+
+// Zooms about a point that's `x` pixels along the stage.
+pub fn zoom(factor: F64, x: F64) { fly_to(@heading.moved(x, 0.0, factor, @frame)) }
+
+pub fn go_home() { fly_to(@home) }
+
+pub action fly_to(place: Camera) {
+  restart if running
+
+  coast.stop()
+  start = copy @camera
+  goal = place.within(@frame)
+  @destination = goal
+  if not Window.matches_media("(prefers-reduced-motion: reduce)") {
+    duration = start.flight_time(goal, @frame)
+    takeoff = await Window.next_frame()
+    loop {
+      progress = (await Window.next_frame() - takeoff) / duration
+      if progress >= 1.0 { break }
+      @aim = start.toward(goal, eased(progress), @frame)
+    }
+  }
+
+  @aim = goal
+}
+
+// Lets the table slide on after a flick. The speed is in pixels a millisecond.
+pub action coast(first_speed: F64) {
+  restart if running
+
+  var speed = first_speed, last_frame = await Window.next_frame()
+  while speed.abs() > 0.02 {
+    now = await Window.next_frame()
+    elapsed = min(now - last_frame, 50.0)
+    last_frame = now
+    @aim = @camera.moved(0.0, speed * elapsed, 1.0, @frame)
+    speed *= (-elapsed / 380.0).exp()
+  }
+}

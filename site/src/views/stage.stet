@@ -1,17 +1,72 @@
-// The picture: the garden, and the table in it.
+// The picture, and the gestures that move along it.
+import extra/gestures
+import extra/zoomable/buttons { Buttons }
 import ../state/viewport
 import ./garden { Garden }
 import ./table { Table }
+
+var pointers = gestures.Pointers.new()
+var flick = gestures.Flick.new()
+
+fn press(event: PointerEvent) {
+  if event.button != 0 { return }
+  viewport.stop()
+  @pointers.press(event)
+  @flick = gestures.Flick.new()
+}
+
+fn drag(event: PointerEvent) {
+  motion = @pointers.move(event) else return
+  @flick.add(motion, event.time_stamp)
+  viewport.follow(motion)
+}
+
+fn lift(event: PointerEvent) {
+  if @pointers.count() == 0 { return }
+  if @pointers.lift(event) {
+    tap(event)
+  } else if @pointers.count() == 0 and @flick.speed(event.time_stamp) is some((speed, _)) {
+    viewport.coast(speed)
+  }
+}
+
+// From far off, a tap goes closer.
+fn tap(event: PointerEvent) {
+  if not table.shows_faces { viewport.zoom(3.0, event.x) }
+}
+
+// The wheel zooms, unless it's turned sideways.
+fn turn_wheel(event: PointerEvent) {
+  event.prevent_default()
+  viewport.follow(
+    gestures.wheel(event, always_zooms: not event.shift and event.dy.abs() > event.dx.abs())
+  )
+}
 
 pub view Stage() {
   live frame = viewport.frame
   live lawn_y = viewport.table_y + 112.0 * viewport.unit
 
   <div class="stage">
-    <svg width={@frame.width} height={@frame.height} role="group" aria-label="The table">
+    <svg
+      width={@frame.width}
+      height={@frame.height}
+      role="group"
+      aria-label="The table"
+      on.pointerdown={press(event)}
+      on.pointermove={drag(event)}
+      on.pointerup={lift(event)}
+      on.pointercancel={@pointers.cancel(event)}
+      on.wheel={turn_wheel(event)}
+    >
       <Garden/>
       <rect class="lawn" y={@lawn_y} width={@frame.width} height={@frame.height - @lawn_y}/>
       <Table/>
     </svg>
+    <Buttons
+      can_zoom_in={viewport.heading.scale < @frame.closest_scale()}
+      can_zoom_out={viewport.heading.scale > @frame.far_scale()}
+      on.zoom={viewport.zoom(value, @frame.width / 2.0)}
+    />
   </div>
 }

@@ -3,14 +3,22 @@ import ../rules/family { Id, Person }
 import ../rules/seating { Seat }
 import ../state/party
 import ../state/viewport
+import ./crowd { Crowd }
 import ./face { Bust, Mood }
+
+// With narrower seats than this there would be too many faces to draw, and too small to read.
+pub live shows_faces = viewport.camera.scale >= max(22.0, viewport.frame.width / 64.0)
 
 pub view Table() {
   live in_view = viewport.camera.seats_in_view(viewport.frame)
   live left = viewport.camera.x_of(0.0, viewport.frame)
 
   <g transform="translate({@left} {viewport.table_y}) scale({viewport.camera.scale / 100.0} {viewport.unit})">
-    for seat in @in_view.0..@in_view.1 { <Place seat={seat}/> }
+    if @shows_faces {
+      for seat in @in_view.0..@in_view.1 { <Place seat={seat}/> }
+    } else {
+      <Crowd first={@in_view.0} end={@in_view.1}/>
+    }
   </g>
 }
 

@@ -1,0 +1,52 @@
+import test_tabs { BrowserTab, css, open_tab, wait }
+
+with test_tabs
+
+const picture = `.stage > svg`
+
+fn first_seat(tab: BrowserTab) -> Int {
+  tab.texts(css(".seat-number"))[0].replace(",", "").to_int() else panic("not a number")
+}
+
+// At this size, a seat is 100 pixels wide.
+fn open() -> BrowserTab {
+  tab = open_tab("/")
+  tab.resize(1200, 750)
+  tab
+}
+
+test "a drag moves along the table by as many seats as the pointer passed" {
+  tab = open()
+  start = first_seat(tab)
+  tab.point_at(css(picture), 900.0, 60.0)
+  tab.pointer_down()
+  tab.point_at(css(picture), 400.0, 60.0)
+  wait(500ms)
+  tab.pointer_up()
+  tab.point_at(css(picture), 100.0, 60.0)
+  wait(1s)
+  expect first_seat(tab) == start + 5
+}
+
+test "a touch that's interrupted lets go of the table" {
+  tab = open()
+  start = first_seat(tab)
+  tab.finger_down(css(picture), 400.0, 60.0)
+  tab.finger_move(css(picture), 600.0, 60.0)
+  tab.cancel_touch()
+  tab.finger_down(css(picture), 400.0, 60.0)
+  tab.finger_move(css(picture), 700.0, 60.0)
+  expect first_seat(tab) == start - 5
+}
+
+test "quick presses of Zoom out add up, and far off the faces become a crowd" {
+  tab = open()
+  expect tab.count(css(".place")) == 13
+  tab.click("Zoom out")
+  tab.click("Zoom out")
+  wait(2s)
+  expect tab.count(css(".place")) == 49
+  tab.click("Zoom out")
+  wait(2s)
+  expect tab.count(css(".place")) == 0 and tab.count(css(".stretch")) > 0
+}
