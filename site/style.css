@@ -7,6 +7,7 @@
   --ink: #3a2a22;
   --faded-ink: #74604c;
   --paper: #fbf3e2;
+  --parchment: #f7ecd2;
   --rule: #e2d2b2;
   --wine: #9c2f3b;
   --teal: #14706f;
@@ -34,3 +35,22 @@
   --shade: color-mix(in oklab, var(--skin), #5c1f0c 12%);
   --crease: color-mix(in oklab, var(--skin), #3d1206 42%);
 }
+
+/* The colors of the tree's branches, under each lens. */
+.kinship-0 { --branch: #14706f }
+.kinship-1 { --branch: #3f9fd0 }
+.kinship-2 { --branch: #7f62bd }
+.kinship-3 { --branch: #d9738f }
+.kinship-4 { --branch: #e0a030 }
+.kinship-5 { --branch: #8ba362 }
+
+.hair-0 { --branch: #25202a }
+.hair-1 { --branch: #9a6b45 }
+.hair-2 { --branch: #e04f17 }
+.hair-3 { --branch: #e6b422 }
+
+.noses-0 { --branch: #d9738f }
+.noses-1 { --branch: #3f9fd0 }
+.noses-2 { --branch: #5d4296 }
+.noses-3 { --branch: #5e9a4b }
+.noses-4 { --branch: #e0a030 }

@@ -46,8 +46,11 @@ pub fn standing_at(seat: Seat) -> Camera {
 // is. From far off the guests get thinner but no shorter, so that the table is still there to see.
 pub live unit = max(@camera.scale / 100.0, 0.15)
 
-// Where the far edge of the tabletop is on the stage.
-pub live table_y = @frame.height - 150.0 * @unit
+// How far the tree has risen, from 0 at the table to 1 at half that scale.
+pub live lift = eased((0.92 - @camera.scale / @frame.near_scale()) / 0.42)
+
+// Where the far edge of the tabletop is on the stage. It sinks to make room for the tree.
+pub live table_y = @frame.height - (150.0 - 46.0 * @lift) * @unit
 
 // Where the camera will be once it has landed. Presses that come quickly add up from here.
 var destination: Camera? = none

@@ -26,3 +26,4 @@
 .pupils { stroke: #2a1c18; stroke-width: 4.2 }
 .glasses { stroke: #2a1c18; stroke-width: 1.6 }
 .glasses circle { fill: #ffffff30 }
+.cameo { fill: #dfe9dc }

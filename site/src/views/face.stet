@@ -48,6 +48,19 @@ pub view Bust(person: Person, mood: Mood = :calm, gaze: Int = 0) {
   </g>
 }
 
+// A face in a circle that has a radius of 50.
+pub view Cameo(person: Person) {
+  <circle class="cameo" r="50"/>
+  <g clip-path="url(#cameo)">
+    <g transform="translate(0 3) scale(1.04)"><Bust person={person}/></g>
+  </g>
+}
+
+// The page draws this once, for all its cameos.
+pub view CameoOutline() {
+  <clipPath id="cameo"><circle r="50"/></clipPath>
+}
+
 view Clothes(person: Person) {
   <path class="clothes" d="M-39 76C-39 50-30 41-10 37H10C30 41 39 50 39 76Z"/>
   <path class="shaded" d="M-8 22V38Q0 50 8 38V22Z"/>

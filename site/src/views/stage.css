@@ -2,3 +2,4 @@
 svg { display: block; max-width: none; user-select: none; touch-action: none; cursor: grab }
 svg:active { cursor: grabbing }
 .lawn { fill: #86a861 }
+.parchment { fill: var(--parchment) }

@@ -2,8 +2,10 @@
 import extra/gestures
 import extra/zoomable/buttons { Buttons }
 import ../state/viewport
+import ./face { CameoOutline }
 import ./garden { Garden }
 import ./table { Table }
+import ./tree { Legend, Tree }
 
 var pointers = gestures.Pointers.new()
 var flick = gestures.Flick.new()
@@ -45,7 +47,7 @@ fn turn_wheel(event: PointerEvent) {
 
 pub view Stage() {
   live frame = viewport.frame
-  live lawn_y = viewport.table_y + 112.0 * viewport.unit
+  live lawn_y = viewport.table_y + 88.0 * viewport.unit
 
   <div class="stage">
     <svg
@@ -59,10 +61,19 @@ pub view Stage() {
       on.pointercancel={@pointers.cancel(event)}
       on.wheel={turn_wheel(event)}
     >
-      <Garden/>
+      <CameoOutline/>
+      if viewport.lift < 1.0 { <Garden/> }
+      <rect
+        class="parchment"
+        width={@frame.width}
+        height={@frame.height}
+        opacity={min(viewport.lift * 1.6, 1.0)}
+      />
+      if viewport.lift > 0.0 { <Tree/> }
       <rect class="lawn" y={@lawn_y} width={@frame.width} height={@frame.height - @lawn_y}/>
       <Table/>
     </svg>
+    if viewport.lift > 0.6 { <Legend/> }
     <Buttons
       can_zoom_in={viewport.heading.scale < @frame.closest_scale()}
       can_zoom_out={viewport.heading.scale > @frame.far_scale()}
