@@ -1,4 +1,6 @@
+import widgets/tooltips
 import ./state/party
+import ./views/guest_card { GuestCard }
 import ./views/stage { Stage }
 
 view Page() {
@@ -10,5 +12,7 @@ view Page() {
       </hgroup>
     </header>
     <Stage/>
+    <div class="cards"><GuestCard/></div>
+    <tooltips.Tooltips/>
   </main>
 }

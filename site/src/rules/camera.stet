@@ -15,10 +15,22 @@ pub fn Frame.near_scale(self) -> F64 { min(@height / 4.2, @width / 4.0) }
 
 pub fn Frame.closest_scale(self) -> F64 { @near_scale() * 1.3 }
 
+// By this scale the tree has risen all the way.
+pub fn Frame.tree_scale(self) -> F64 { @near_scale() / 2.0 }
+
 // At this scale the whole table shows, with a margin at each end.
 pub fn Frame.far_scale(self) -> F64 { @width / (@seats * (1.0 + 2.0 * end_margin)) }
 
 const end_margin = 0.02
+
+// The camera that has the tree up, and shows everything from `left` to `right`.
+pub fn Camera.framing(left: F64, right: F64, frame: Frame) -> Camera {
+  usable_width = frame.width - 150.0
+  Camera {
+    center: (left + right) / 2.0,
+    scale: min(usable_width / max(right - left, 1.0), frame.tree_scale()),
+  }
+}
 
 pub fn Camera.x_of(self, position: F64, frame: Frame) -> F64 {
   frame.width / 2.0 + (position - @center) * @scale

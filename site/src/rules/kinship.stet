@@ -34,6 +34,13 @@ pub fn Tie.is_half(self, family: Family) -> Bool {
   one.parents != other.parents
 }
 
+// Full relatives share a couple, and any others just the one ancestor.
+pub fn Tie.shared_ancestors(self, family: Family) -> List<Id> {
+  if @up.size < 2 or @down.size < 2 or @is_half(family) { return [@up[@up.size - 1]] }
+  parents = family.people[@up[@up.size - 2]].parents else panic("a line goes up through parents")
+  [parents.mother, parents.father]
+}
+
 // Everyone on the way from one person to the other, including both.
 pub fn Tie.path(self) -> List<Id> {
   var path = @up + @down[..@down.size - 1].reversed()

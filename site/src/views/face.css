@@ -27,3 +27,12 @@
 .glasses { stroke: #2a1c18; stroke-width: 1.6 }
 .glasses circle { fill: #ffffff30 }
 .cameo { fill: #dfe9dc }
+
+.portrait {
+  display: block;
+  flex: none;
+  width: var(--avatar-size);
+  height: var(--avatar-size);
+  border-radius: 50%;
+  box-shadow: 0 0 0 2px var(--avatar-ring, #b7a37e);
+}

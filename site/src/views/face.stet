@@ -56,6 +56,11 @@ pub view Cameo(person: Person) {
   </g>
 }
 
+// A cameo for use outside the stage. `--avatar-size` and `--avatar-ring` style it.
+pub view Avatar(person: Person) {
+  <svg class="portrait" viewBox="-50 -50 100 100" aria-hidden="true"><Cameo person={person}/></svg>
+}
+
 // The page draws this once, for all its cameos.
 pub view CameoOutline() {
   <clipPath id="cameo"><circle r="50"/></clipPath>

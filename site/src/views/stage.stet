@@ -1,7 +1,10 @@
 // The picture, and the gestures that move along it.
 import extra/gestures
 import extra/zoomable/buttons { Buttons }
+import ../rules/family { Id }
+import ../state/talk
 import ../state/viewport
+import ./bubble { Bubble }
 import ./face { CameoOutline }
 import ./garden { Garden }
 import ./table { Table }
@@ -10,7 +13,12 @@ import ./tree { Legend, Tree }
 var pointers = gestures.Pointers.new()
 var flick = gestures.Flick.new()
 
+// A guest hears a press before the stage does, and leaves their id here for it.
+var touched: Id? = none
+var pressed: Id? = none
+
 fn press(event: PointerEvent) {
+  @pressed = @touched.take()
   if event.button != 0 { return }
   viewport.stop()
   @pointers.press(event)
@@ -32,9 +40,13 @@ fn lift(event: PointerEvent) {
   }
 }
 
-// From far off, a tap goes closer.
+// A tap on a face greets that guest. From far off, a tap on anything else goes closer.
 fn tap(event: PointerEvent) {
-  if not table.shows_faces { viewport.zoom(3.0, event.x) }
+  if @pressed is some(guest) {
+    talk.greet(guest)
+  } else if not table.shows_faces {
+    viewport.zoom(3.0, event.x)
+  }
 }
 
 // The wheel zooms, unless it's turned sideways.
@@ -69,10 +81,11 @@ pub view Stage() {
         height={@frame.height}
         opacity={min(viewport.lift * 1.6, 1.0)}
       />
-      if viewport.lift > 0.0 { <Tree/> }
+      if viewport.lift > 0.0 { <Tree on.press={@touched = value}/> }
       <rect class="lawn" y={@lawn_y} width={@frame.width} height={@frame.height - @lawn_y}/>
-      <Table/>
+      <Table on.press={@touched = value}/>
     </svg>
+    if viewport.lift < 0.3 and talk.guest is some(guest) { <Bubble guest={guest}/> }
     if viewport.lift > 0.6 { <Legend/> }
     <Buttons
       can_zoom_in={viewport.heading.scale < @frame.closest_scale()}

@@ -28,3 +28,11 @@
 .surname { fill: #6f5b48; font-size: 8.5px }
 .yours rect { fill: var(--teal); stroke: none }
 .yours text { fill: #fff }
+
+.guest { cursor: pointer; outline: none }
+.target { fill: transparent }
+.halo { fill: #ffe9a3; opacity: 0; transition: opacity 0.15s }
+.guest:hover .halo, .guest:focus-visible .halo { opacity: 0.35 }
+.guest.chosen .halo { opacity: 0.85 }
+.chosen .place-card rect { fill: var(--wine); stroke: none }
+.chosen .place-card text { fill: #fff }

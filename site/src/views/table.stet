@@ -1,7 +1,9 @@
 // The table and those who sit at it. A seat is 100 units wide, and the tabletop begins at 0.
+import ../rules/camera { middle_of }
 import ../rules/family { Id, Person }
 import ../rules/seating { Seat }
 import ../state/party
+import ../state/talk
 import ../state/viewport
 import ./crowd { Crowd }
 import ./face { Bust, Mood }
@@ -9,27 +11,44 @@ import ./face { Bust, Mood }
 // With narrower seats than this there would be too many faces to draw, and too small to read.
 pub live shows_faces = viewport.camera.scale >= max(22.0, viewport.frame.width / 64.0)
 
-pub view Table() {
+// `on.press` says which guest a pointer came down on, which may be the start of a tap or a drag.
+pub view Table(on.press: Id) {
   live in_view = viewport.camera.seats_in_view(viewport.frame)
   live left = viewport.camera.x_of(0.0, viewport.frame)
 
   <g transform="translate({@left} {viewport.table_y}) scale({viewport.camera.scale / 100.0} {viewport.unit})">
     if @shows_faces {
-      for seat in @in_view.0..@in_view.1 { <Place seat={seat}/> }
+      for seat in @in_view.0..@in_view.1 { <Place seat={seat} on.press={on.press(value)}/> }
     } else {
       <Crowd first={@in_view.0} end={@in_view.1}/>
     }
   </g>
 }
 
-view Place(seat: Seat) {
+view Place(seat: Seat, on.press: Id) {
   live id = party.reunion.seating.guest_at[seat]
   live person = party.reunion.person(@id)
   live is_player = @id == party.reunion.player
+  live is_chosen = talk.guest == @id
 
-  <g class="place" transform="translate({seat * 100 + 50} 0)">
+  // Guests look toward the player, who stands in the middle of the stage.
+  live gaze = (viewport.camera.center - middle_of(seat)).round().to_int_clamped(-1, 1)
+
+  <g
+    class="place guest"
+    class.chosen={@is_chosen}
+    transform="translate({seat * 100 + 50} 0)"
+    role="button"
+    aria-label={if @is_player { "Your chair" } else { @person.full_name() }}
+    on.pointerdown={on.press(@id)}
+    on.click={if event.click_count == 0 { talk.greet(@id) }}
+  >
+    <rect class="target" x="-50" y="-130" width="100" height="200"/>
+    <circle class="halo" cy={if @person.age() == :child { -48 } else { -70 }} r="56"/>
     <Chair/>
-    if not @is_player { <Sitter person={@person}/> }
+    if not @is_player {
+      <Sitter person={@person} mood={if @is_chosen { :talking } else { :calm }} gaze={@gaze}/>
+    }
     <Cloth seat={seat}/>
     <Setting seat={seat}/>
     if not @is_player and @person.age() != :portrait {
@@ -51,7 +70,7 @@ view Chair() {
   <path class="chair" d="M-30 0V-84M30 0V-84M-30-76Q0-90 30-76M-30-26H30M-11-80V-26M11-80V-26"/>
 }
 
-view Sitter(person: Person, mood: Mood = :calm, gaze: Int = 0) {
+view Sitter(person: Person, mood: Mood, gaze: Int) {
   match person.age() {
     :portrait => {
       <rect class="canvas" x="-39" y="-118" width="78" height="114"/>

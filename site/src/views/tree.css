@@ -51,3 +51,10 @@
   border-radius: 50%;
   background: var(--branch);
 }
+
+.route, .route-edge { fill: none; stroke-linecap: round; vector-effect: non-scaling-stroke }
+.route-edge { stroke: var(--parchment); stroke-width: 9 }
+.route { stroke: var(--wine); stroke-width: 4.5 }
+.on-route .ring { stroke: var(--wine); stroke-width: 8 }
+.chosen .ring { stroke-width: 16 }
+.player.on-route .ring { stroke: var(--teal); stroke-width: 14 }

@@ -1,8 +1,10 @@
 // The family tree, which rises from behind the guests as the camera draws back.
 import ../rules/chart { Branch, Household }
 import ../rules/family { Id, generation_count }
+import ../rules/kinship { Tie }
 import ../state/lens { Lens }
 import ../state/party
+import ../state/talk
 import ../state/viewport
 import ./face { Cameo }
 
@@ -25,21 +27,30 @@ live pitch = if @has_names { 46.0 } else { @face_size + 3.0 }
 fn row_y(generation: Int) -> F64 { @top_y + @row_gap * F64(generation) }
 fn x_of(position: F64) -> F64 { viewport.camera.x_of(position, viewport.frame) }
 
-pub view Tree() {
-  live shown = @households.filter(household => is_shown(household))
+// The households that link the player to the chosen guest always show, and go on top.
+live on_route = @households.filter(household => is_on_route(household))
+live off_route = @households.filter(household => not is_on_route(household))
+
+fn is_on_route(household: Household) -> Bool { household.members.any(id => talk.path.has(id)) }
+
+pub view Tree(on.press: Id) {
+  live shown =
+    @off_route.filter(it => it.has_room(viewport.camera.scale, @pitch) and is_in_view(it))
 
   <g class="tree" opacity={viewport.lift}>
     // In here, x is in seats and y is in generations.
     <g transform="translate({x_of(0.0)} {@top_y}) scale({viewport.camera.scale} {@row_gap})">
       <Branches/>
+      if talk.tie is some(tie) { <Route tie={tie}/> }
     </g>
-    for household in @shown { <Faces household={household}/> }
+    for household in @shown + @on_route.filter(it => is_in_view(it)) {
+      <Faces household={household} on.press={on.press(value)}/>
+    }
   </g>
 }
 
-fn is_shown(household: Household) -> Bool {
-  household.has_room(viewport.camera.scale, @pitch)
-    and -120.0 < x_of(household.center) < viewport.frame.width + 120.0
+fn is_in_view(household: Household) -> Bool {
+  -120.0 < x_of(household.center) < viewport.frame.width + 120.0
 }
 
 // Branches are chosen for a longer stretch than shows, so that most frames can keep the last ones.
@@ -76,6 +87,14 @@ view Row(generation: Int, row: List<Branch>) {
   </g>
 }
 
+view Route(tie: Tie) {
+  live children = tie.up[..tie.up.size - 1] + tie.down[..tie.down.size - 1]
+  live path = curves(@children.filter_map(child => chart.branch_to(party.reunion, child)))
+
+  <path class="route-edge" d={@path}/>
+  <path class="route" d={@path}/>
+}
+
 fn weddings(first: F64, end: F64) -> Text {
   var path = ""
   for household in @households {
@@ -98,7 +117,7 @@ fn curves(row: [Branch]) -> Text {
 }
 
 // From far off, a couple's seats are closer than their faces can be, so the faces spread out.
-view Faces(household: Household) {
+view Faces(household: Household, on.press: Id) {
   live spacing = max(viewport.camera.scale, @pitch)
   live reach = @spacing * F64(household.members.size - 1) / 2.0
   live y = row_y(household.generation)
@@ -107,7 +126,9 @@ view Faces(household: Household) {
     <path class="thread" d="M0 0V{@heads_y - @y}"/>
     <path class="marriage" d="M{-@reach} 0H{@reach}"/>
     for place, id in household.members key id {
-      <g transform="translate({F64(place) * @spacing - @reach} 0)"><Face id={id}/></g>
+      <g transform="translate({F64(place) * @spacing - @reach} 0)" on.pointerdown={on.press(id)}>
+        <Face id={id}/>
+      </g>
     }
   </g>
 }
@@ -120,6 +141,8 @@ view Face(id: Id) {
     class="relative"
     class.married-in={@person.parents is none and @person.generation > 0}
     class.player={@is_player}
+    class.on-route={talk.path.has(id)}
+    class.chosen={talk.guest == id}
   >
     <g transform="scale({@face_size / 100.0})">
       <Cameo person={@person}/>

@@ -1,0 +1,79 @@
+// What a guest says to the player about who they are.
+import ./family { Id }
+import ./kinship { Tie }
+import ./reunion { Reunion }
+import ./terms { blood_term }
+
+const openings: List<Text> = [
+  "Hello there!", "There you are!", "Look who it is!", "Well, well!", "What a day!",
+]
+
+const portrait_openings: List<Text> = [
+  "Mind the varnish!",
+  "Good day to you.",
+  "Am I hanging straight?",
+]
+
+const child_openings: List<Text> = ["Guess what!", "Hi!", "I worked it out!"]
+
+pub fn greeting(reunion: Reunion, guest: Id) -> Text {
+  choices = match reunion.person(guest).age() {
+    :portrait => portrait_openings[..]
+    :child => child_openings[..]
+    else => openings[..]
+  }
+
+  "{choices[guest % choices.size]} I'm your {reunion.term(reunion.player, guest)}."
+}
+
+// Says who the shared ancestor is to each of them. The tie starts at the player, who is single.
+pub fn explanation(reunion: Reunion, tie: Tie) -> Text {
+  (up, down) = (tie.up.size - 1, tie.down.size - 1)
+  ancestor = reunion.person(tie.up[up])
+  yours = blood_term(up, 0, false, ancestor.sex)
+  theirs = blood_term(down, 0, false, ancestor.sex)
+  kin = reunion.person(tie.down[0]).name
+
+  match (tie.down[0] == tie.to, down) {
+    (true, 0) => "You're my {blood_term(0, up, false, reunion.person(tie.from).sex)}."
+    (true, _) =>
+      "{ancestor.name} is your {yours}, and {if up == down { "mine too" } else { "my {theirs}" }}."
+    (false, 0) => "I married {kin}, your {yours}."
+    (false, _) => "I married {kin}. {ancestor.name} is your {yours}, and {kin}'s {if up == down { "too" } else { theirs }}."
+  }
+}
+
+// The guest's relationships by blood, apart from the closest tie. One term can come up twice.
+pub fn other_relations(reunion: Reunion, guest: Id) -> List<Text> {
+  all = kinship.relationships(reunion.family, reunion.player, guest)
+  found = all[1..].filter(tie => tie.marriages() == 0).map(tie => terms.term(reunion.family, tie))
+  closest = terms.term(reunion.family, all[0])
+  List.filled_by(found.size, i => {
+    is_repeat = found[i] == closest or found[..i].has(found[i])
+    if is_repeat { "{found[i]} by another line" } else { found[i] }
+  })
+}
+
+// The earliest ancestor from whom a guest's nose has come down without a break.
+pub fn nose_origin(reunion: Reunion, guest: Id) -> Id {
+  nose = reunion.person(guest).looks.nose
+  unbroken = reunion.family.lines_from(guest)
+    .filter(line => line.all(id => reunion.person(id).looks.nose == nose))
+  longest = unbroken.max_by(line => line.size) else panic("a guest has their own nose")
+  longest[longest.size - 1]
+}
+
+pub fn looks_in_words(reunion: Reunion, guest: Id) -> Text {
+  person = reunion.person(guest)
+  glasses = if person.style.has_glasses { ", with glasses" } else { "" }
+  origin = reunion.person(nose_origin(reunion, guest))
+  generations = person.generation - origin.generation
+  heirloom = if generations == 0 {
+    ""
+  } else {
+    ", from {terms.by_sex(person.sex, "her", "his")} {blood_term(generations, 0, false, origin.sex)} {origin.name}"
+  }
+
+  "In {person.style.outfit.name}{glasses}. Has {person.looks.hair_texture.name} {person.hair_color().name} hair "
+    + "and a {person.looks.nose.words} nose{heirloom}."
+}

@@ -1,0 +1,40 @@
+// The guest whom the player is talking to.
+import ../rules/camera { Camera }
+import ../rules/chart { position }
+import ../rules/family { Id }
+import ../rules/kinship { Tie }
+import ./party
+import ./viewport
+
+// An id means nothing in another family, so the seed is kept with it.
+data Choice { seed: Int, guest: Id }
+
+var choice: Choice? = none
+
+pub live guest: Id? = if @choice is some(chosen) and chosen.seed == party.seed {
+  chosen.guest
+} else {
+  none
+}
+
+pub live tie: Tie? = @guest.map(id => party.reunion.tie(party.reunion.player, id))
+
+// Everyone who links the player to that guest, or else just herself.
+pub live path: List<Id> = if @tie is some(tie) { tie.path() } else { [party.reunion.player] }
+
+// Greeting her own empty chair ends the conversation.
+pub fn greet(id: Id) {
+  @choice = if id == party.reunion.player { none } else { Choice { seed: party.seed, guest: id } }
+}
+
+pub fn walk_to(id: Id) {
+  greet(id)
+  viewport.fly_to(viewport.standing_at(party.reunion.seat(id)))
+}
+
+// Draws back until all these people show on the tree.
+pub fn show_on_tree(people: [Id]) {
+  positions = people.map(id => position(party.reunion, id))
+  (left, right) = (positions.min() else return, positions.max() else return)
+  viewport.fly_to(Camera.framing(left, right, viewport.frame))
+}

@@ -1,0 +1,67 @@
+// The card below the table, which says who a guest is and shows how they're related.
+import icons { Icon }
+import ../rules/family { Id }
+import ../rules/kinship { Tie }
+import ../rules/speech
+import ../state/party
+import ../state/talk
+import ../state/viewport
+import ./face { Avatar }
+import ./lineage { Lineage }
+
+pub view GuestCard() {
+  <section class="guest-card" aria-label="Guest" tabindex="-1">
+    if talk.tie is some(tie) { <Guest tie={tie}/> } else { <Welcome/> }
+  </section>
+}
+
+view Welcome() {
+  live player = party.reunion.person(party.reunion.player)
+
+  <div class="welcome">
+    <Avatar person={@player}/>
+    <div>
+      <h2>"You're {@player.full_name()}, and everyone here is family."</h2>
+      <p><b>"Tap any guest,"</b> " and they'll tell you exactly how you're related."</p>
+      <p><b>"Drag the table"</b> " to walk along it."</p>
+      <p><b>"Zoom out"</b> " to lift the family tree above the plates."</p>
+    </div>
+  </div>
+}
+
+view Guest(tie: Tie) {
+  live id = tie.to
+  live others = speech.other_relations(party.reunion, @id)
+
+  <div class="about">
+    <div aria-live="polite">
+      <h2>
+        {party.reunion.person(@id).full_name()} <small>
+          " seat {(party.reunion.seat(@id) + 1).with_commas()}"
+        </small>
+      </h2>
+      <p class="relation">"Your {party.reunion.term(party.reunion.player, @id)}"</p>
+      if not @others.is_empty() {
+        <p class="also">"Also your {@others.join(", and your ")}"</p>
+      }
+      <p class="reply">"“{speech.explanation(party.reunion, tie)}”"</p>
+    </div>
+    <div class="choices"><TreeButton id={@id}/></div>
+  </div>
+  <div class="descent">
+    <Lineage tie={tie}/>
+    <p class="looks">{speech.looks_in_words(party.reunion, @id)}</p>
+  </div>
+}
+
+view TreeButton(id: Id) {
+  live is_at_table = viewport.heading.scale > viewport.frame.tree_scale()
+
+  <button
+    class="ghost"
+    on.click={if @is_at_table { talk.show_on_tree(talk.path) } else { talk.walk_to(id) }}
+  >
+    <Icon name={if @is_at_table { icons.network } else { icons.footprints }}/>
+    if @is_at_table { "See it on the tree" } else { "Walk over" }
+  </button>
+}

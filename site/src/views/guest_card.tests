@@ -1,0 +1,51 @@
+// In the first family the player is Jade Honey, whose parents are Rory and Nell. Rory and his
+// sister Esme are the children of Millie and Floyd. Liam and Umar are Esme's sons, and Kai is
+// Umar's.
+import test_tabs { BrowserTab, css, open_tab, wait }
+
+with test_tabs
+
+fn talking_to(name: Str) -> BrowserTab {
+  tab = open_tab("/")
+  tab.resize(1400, 840)
+  tab.click(name)
+  tab
+}
+
+test "a guest says how they're related, and the card shows both lines" {
+  tab = talking_to("Kai Mensah")
+  expect tab.texts(css(".relation")) == ["Your first cousin once removed"]
+  expect tab.has_text(css(".bubble"), "I'm your first cousin once removed.")
+  expect tab.texts(css(".reply")) == ["“Millie is your grandmother, and my great-grandmother.”"]
+  expect tab.texts(css(".ancestors button")) == ["Millie", "Floyd"]
+  expect tab.texts(css(`[aria-label="Your line"] li`)) == ["Rory", "You"]
+  expect tab.texts(css(`[aria-label="Their line"] li`)) == ["Esme", "Umar", "Kai"]
+}
+
+test "someone who married in is shown beside their spouse" {
+  tab = talking_to("June Chandra")
+  expect tab.texts(css(".relation")) == ["Your first cousin's wife"]
+  expect tab.texts(css(`[aria-label="Their line"] li`)) == ["Esme", "Umar", "June"]
+  expect tab.texts(css(".by-marriage")) == ["June"]
+}
+
+test "the tree marks everyone on the way to the guest" {
+  tab = talking_to("Kai Mensah")
+  tab.click("See it on the tree")
+  wait(3s)
+  expect tab.texts(css(".on-route text")).sorted()
+    == ["Esme", "Kai", "Millie", "Rory", "Umar", "You"]
+  tab.click(css(".relative", text: "Jude"))
+  expect tab.texts(css(".relation")) == ["Your aunt's husband"]
+  tab.click("Walk over")
+  wait(3s)
+  expect tab.count(css(".tree")) == 0 and tab.texts(css(".chosen .first-name")) == ["Jude"]
+}
+
+test "a drag that begins on a guest doesn't greet them, and her own chair ends the talk" {
+  tab = talking_to("Rory Honey")
+  tab.drag("Liam Mensah", "Kai Mensah")
+  expect tab.texts(css(".relation")) == ["Your father"]
+  tab.click("Your chair")
+  expect tab.count(css(".relation")) == 0 and tab.count(css(".welcome")) == 1
+}

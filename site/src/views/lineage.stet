@@ -1,0 +1,52 @@
+// A tie, drawn as two lines that come down from the shared ancestors. Each column is a generation,
+// so "once removed" shows as one line that's a face longer than the other.
+import ../rules/family { Id, Line }
+import ../rules/kinship { Tie }
+import ../state/party
+import ../state/talk
+import ./face { Avatar }
+
+pub view Lineage(tie: Tie) {
+  live spouse: Id? = if tie.down[0] == tie.to { none } else { tie.to }
+
+  <div class="lineage" role="group" aria-label="How you're related">
+    <div class="ancestors">
+      for id in tie.shared_ancestors(party.reunion.family) { <Relative id={id}/> }
+    </div>
+    <div class="lines">
+      <Descent label="Your line" line={tie.up}/>
+      if tie.down.size > 1 or @spouse is not none {
+        <Descent label="Their line" line={tie.down} spouse={@spouse}/>
+      }
+    </div>
+  </div>
+}
+
+view Descent(label: Str, line: Line, spouse: Id? = none) {
+  <ol aria-label={label}>
+    for id in line[..line.size - 1].reversed() { <li><Relative id={id}/></li> }
+    if spouse is some(id) { <li class="by-marriage"><Relative id={id}/></li> }
+  </ol>
+}
+
+view Relative(id: Id) {
+  live person = party.reunion.person(id)
+  live is_player = id == party.reunion.player
+  live about = if @is_player {
+    "Back to your seat"
+  } else {
+    "{@person.full_name()}, your {party.reunion.term(party.reunion.player, id)}"
+  }
+
+  <button
+    class="plain"
+    class.player={@is_player}
+    class.chosen={talk.guest == id}
+    aria-label={@about}
+    data-tip={@about}
+    on.click={talk.walk_to(id)}
+  >
+    <Avatar person={@person}/>
+    if @is_player { "You" } else { {@person.name} }
+  </button>
+}
