@@ -39,8 +39,10 @@ view Place(seat: Seat, on.press: Id) {
     class.chosen={@is_chosen}
     transform="translate({seat * 100 + 50} 0)"
     role="button"
+    tabindex="-1"
     aria-label={if @is_player { "Your chair" } else { @person.full_name() }}
     on.pointerdown={on.press(@id)}
+    on.keydown.enter={talk.greet(@id)}
     on.click={if event.click_count == 0 { talk.greet(@id) }}
   >
     <rect class="target" x="-50" y="-130" width="100" height="200"/>
