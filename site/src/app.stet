@@ -1,5 +1,6 @@
 import widgets/tooltips
 import ./state/party
+import ./views/errand_card { ErrandCard }
 import ./views/guest_card { GuestCard }
 import ./views/stage { Stage }
 
@@ -12,7 +13,7 @@ view Page() {
       </hgroup>
     </header>
     <Stage/>
-    <div class="cards"><GuestCard/></div>
+    <div class="cards"><ErrandCard/><GuestCard/></div>
     <tooltips.Tooltips/>
   </main>
 }

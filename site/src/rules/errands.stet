@@ -39,7 +39,8 @@ pub fn errand(reunion: Reunion, number: Size) -> Errand {
 fn choose_target(reunion: Reunion, number: Size, edit rng: Rng) -> Id {
   guests = reunion.family.ids().filter(id => id != reunion.player)
   if Dish.all.get(number) is some(dish) {
-    wanted = guests.filter(id => reunion.relations[id][0] == dish.relation)
+    var wanted = guests.filter(id => reunion.relations[id][0] == dish.relation)
+    if number == 0 { wanted = nearest_few(reunion, wanted) }
     if not wanted.is_empty() { return pick(wanted, edit rng) }
   }
 
@@ -51,6 +52,13 @@ fn choose_target(reunion: Reunion, number: Size, edit rng: Rng) -> Id {
 
   relation = pick(relations, edit rng)
   pick(guests.filter(id => reunion.relations[id][0] == relation), edit rng)
+}
+
+// The first errand shouldn't be a long walk.
+fn nearest_few(reunion: Reunion, guests: [Id]) -> List<Id> {
+  var nearest = guests.sorted_by(id => (Int(reunion.seat(id)) - reunion.seat(reunion.player)).abs())
+  nearest.truncate(2)
+  nearest
 }
 
 // The relation always comes first. A crowded errand gets as far as naming a grandparent, which

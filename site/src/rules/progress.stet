@@ -14,7 +14,7 @@ pub type Progress {
   // No errand is skipped, and none is paid for twice.
   claim @earned.size == @errand or @earned.size == @errand + 1
 
-Progress is Json
+pub Progress is Json
 
 pub fn Progress.new() -> Progress { Progress {} }
 

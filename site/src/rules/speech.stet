@@ -1,4 +1,6 @@
 // What a guest says to the player about who they are.
+import ./clues
+import ./errands { Dish, Errand }
 import ./family { Id }
 import ./kinship { Tie }
 import ./reunion { Reunion }
@@ -76,4 +78,25 @@ pub fn looks_in_words(reunion: Reunion, guest: Id) -> Text {
 
   "In {person.style.outfit.name}{glasses}. Has {person.looks.hair_texture.name} {person.hair_color().name} hair "
     + "and a {person.looks.nose.words} nose{heirloom}."
+}
+
+// What a guest says when the dish isn't for them, which names the first clue that they don't fit.
+pub fn refusal(reunion: Reunion, guest: Id, errand: Errand) -> Text {
+  missed = errand.clues.first_where(clue => not clues.fits(reunion, guest, clue))
+    else panic("only the target fits every clue")
+  match missed {
+    :relation(term) => "I'm your {reunion.term(reunion.player, guest)}, and that's for your {term}."
+    else => "Close, but that's for someone who {clues.words(reunion, missed)}."
+  }
+}
+
+pub table thanks(dish: Dish) -> Str {
+  :bread    => "The bread, and it's still warm! Thank you!"
+  :gravy    => "Gravy at last! My potatoes had given up hope."
+  :tea      => "Tea! You always were my favorite."
+  :flowers  => "Flowers, for me? You shouldn't have."
+  :peas     => "The peas! And you've hardly dropped any."
+  :lemonade => "Lemonade! You must have walked for miles."
+  :pie      => "Pie! I'd know that recipe anywhere."
+  :cake     => "You carried a cake all this way? That's family."
 }

@@ -10,7 +10,9 @@ p { margin: 0 }
 .about { display: flex; flex: 1; flex-direction: column; justify-content: space-between; gap: 8px; min-width: 0 }
 .relation { color: var(--wine); font: 700 1.2rem/1.3 var(--font-heading) }
 .also, .looks { color: var(--faded-ink); font-size: 0.82rem; line-height: 1.35 }
-.reply { margin-top: 6px; font: italic 1.06rem/1.3 var(--font-heading) }
+.said { margin-top: 5px; line-height: 1.3 }
+.said button { font-weight: 700; white-space: nowrap }
+.reply { margin-right: 8px; font: italic 1.06rem/1.3 var(--font-heading) }
 .choices { display: flex; flex-wrap: wrap; gap: 6px }
 
 .descent { display: flex; flex: none; flex-direction: column; justify-content: space-between; gap: 6px; width: min(46%, 500px) }

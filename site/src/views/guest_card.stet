@@ -3,6 +3,7 @@ import icons { Icon }
 import ../rules/family { Id }
 import ../rules/kinship { Tie }
 import ../rules/speech
+import ../state/meal
 import ../state/party
 import ../state/talk
 import ../state/viewport
@@ -31,6 +32,7 @@ view Welcome() {
 
 view Guest(tie: Tie) {
   live id = tie.to
+  live reply = meal.reply_of(@id)
   live others = speech.other_relations(party.reunion, @id)
 
   <div class="about">
@@ -44,9 +46,25 @@ view Guest(tie: Tie) {
       if not @others.is_empty() {
         <p class="also">"Also your {@others.join(", and your ")}"</p>
       }
-      <p class="reply">"“{speech.explanation(party.reunion, tie)}”"</p>
+      <p class="said">
+        <span class="reply">"“{@reply.words}”"</span>
+        if @reply.next is some(next) {
+          <button class="link" on.click={talk.walk_to(next)}>
+            "Go to {party.reunion.person(next).name}"
+          </button>
+        }
+      </p>
     </div>
-    <div class="choices"><TreeButton id={@id}/></div>
+    <div class="choices">
+      if not meal.progress.is_delivered() {
+        <button on.click={meal.ask_the_way()}><Icon name={icons.signpost}/>"Ask the way"</button>
+        <button class="primary" on.click={meal.hand_over()}>
+          "Hand over the {meal.errand.dish.name}"
+        </button>
+      }
+
+      <TreeButton id={@id}/>
+    </div>
   </div>
   <div class="descent">
     <Lineage tie={tie}/>

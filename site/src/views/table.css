@@ -36,3 +36,4 @@
 .guest.chosen .halo { opacity: 0.85 }
 .chosen .place-card rect { fill: var(--wine); stroke: none }
 .chosen .place-card text { fill: #fff }
+.marked:not(.chosen) .place-card rect { fill: #ffd966; stroke: var(--gold) }

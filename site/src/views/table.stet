@@ -2,6 +2,7 @@
 import ../rules/camera { middle_of }
 import ../rules/family { Id, Person }
 import ../rules/seating { Seat }
+import ../state/meal
 import ../state/party
 import ../state/talk
 import ../state/viewport
@@ -30,6 +31,13 @@ view Place(seat: Seat, on.press: Id) {
   live person = party.reunion.person(@id)
   live is_player = @id == party.reunion.player
   live is_chosen = talk.guest == @id
+  live mood: Mood = if meal.is_served(@id) {
+    :delighted
+  } else if @is_chosen {
+    :talking
+  } else {
+    :calm
+  }
 
   // Guests look toward the player, who stands in the middle of the stage.
   live gaze = (viewport.camera.center - middle_of(seat)).round().to_int_clamped(-1, 1)
@@ -37,6 +45,7 @@ view Place(seat: Seat, on.press: Id) {
   <g
     class="place guest"
     class.chosen={@is_chosen}
+    class.marked={meal.marked.has(@id)}
     transform="translate({seat * 100 + 50} 0)"
     role="button"
     tabindex="-1"
@@ -49,7 +58,7 @@ view Place(seat: Seat, on.press: Id) {
     <circle class="halo" cy={if @person.age() == :child { -48 } else { -70 }} r="56"/>
     <Chair/>
     if not @is_player {
-      <Sitter person={@person} mood={if @is_chosen { :talking } else { :calm }} gaze={@gaze}/>
+      <Sitter person={@person} mood={@mood} gaze={@gaze}/>
     }
     <Cloth seat={seat}/>
     <Setting seat={seat}/>

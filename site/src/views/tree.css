@@ -58,3 +58,8 @@
 .on-route .ring { stroke: var(--wine); stroke-width: 8 }
 .chosen .ring { stroke-width: 16 }
 .player.on-route .ring { stroke: var(--teal); stroke-width: 14 }
+
+.marks, .mark-edges { stroke-linecap: round; vector-effect: non-scaling-stroke }
+.mark-edges { stroke: var(--ink); stroke-width: 12 }
+.marks { stroke: #ffd966; stroke-width: 9 }
+.glow { fill: #ffd966; stroke: var(--ink); stroke-width: 3 }

@@ -3,6 +3,7 @@ import ../rules/chart { Branch, Household }
 import ../rules/family { Id, generation_count }
 import ../rules/kinship { Tie }
 import ../state/lens { Lens }
+import ../state/meal
 import ../state/party
 import ../state/talk
 import ../state/viewport
@@ -42,6 +43,7 @@ pub view Tree(on.press: Id) {
     <g transform="translate({x_of(0.0)} {@top_y}) scale({viewport.camera.scale} {@row_gap})">
       <Branches/>
       if talk.tie is some(tie) { <Route tie={tie}/> }
+      if meal.is_marking { <Marks/> }
     </g>
     for household in @shown + @on_route.filter(it => is_in_view(it)) {
       <Faces household={household} on.press={on.press(value)}/>
@@ -95,6 +97,15 @@ view Route(tie: Tie) {
   <path class="route" d={@path}/>
 }
 
+view Marks() {
+  live dots = meal.candidates
+    .map(id => "M{chart.position(party.reunion, id)} {party.reunion.person(id).generation}v.001")
+    .join("")
+
+  <path class="mark-edges" d={@dots}/>
+  <path class="marks" d={@dots}/>
+}
+
 fn weddings(first: F64, end: F64) -> Text {
   var path = ""
   for household in @households {
@@ -145,6 +156,7 @@ view Face(id: Id) {
     class.chosen={talk.guest == id}
   >
     <g transform="scale({@face_size / 100.0})">
+      if meal.marked.has(id) { <circle class="glow" r="66"/> }
       <Cameo person={@person}/>
       <circle class="ring" r="50"/>
     </g>

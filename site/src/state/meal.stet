@@ -1,0 +1,88 @@
+// The errand in hand. Each family's progress is saved in the browser.
+import storage
+import ../rules/clues
+import ../rules/directions { directions }
+import ../rules/errands
+import ../rules/family { Id }
+import ../rules/progress { Progress }
+import ../rules/speech
+import ./party
+import ./talk
+
+live store = storage.slot("meal-{party.seed}", Progress())
+
+pub live progress = @store.value
+live number = @progress.errand
+pub live errand = errands.errand(party.reunion, @number)
+
+// A guest has a short line for the bubble, a longer one for the card, and maybe someone to suggest.
+pub data Reply { call: Text, words: Text, next: Id? = none }
+
+// This follows from what's saved, so a guest who's visited again says the same thing again.
+pub fn reply_of(guest: Id) -> Reply {
+  if is_served(guest) {
+    thanks = speech.thanks(@errand.dish)
+    return Reply { call: thanks, words: thanks }
+  }
+
+  if not @progress.is_delivered() and @progress.asked.has(guest) and not @has_just_refused {
+    way = directions(party.reunion, guest, @errand.target)
+    return Reply { call: way.call, words: way.words, next: way.next }
+  }
+
+  if not @progress.is_delivered() and @progress.refused.has(guest) and guest != @errand.target {
+    return Reply {
+      call: "That's not for me!",
+      words: speech.refusal(party.reunion, guest, @errand),
+    }
+  }
+
+  tie = party.reunion.tie(party.reunion.player, guest)
+  Reply {
+    call: speech.greeting(party.reunion, guest),
+    words: speech.explanation(party.reunion, tie),
+  }
+}
+
+// A guest who has both given directions and refused the dish repeats whichever came last.
+var last_offered: Id? = none
+
+live has_just_refused =
+  @last_offered is some(guest) and talk.guest == guest and @progress.refused.has(guest)
+
+pub fn is_served(guest: Id) -> Bool { @progress.is_delivered() and guest == @errand.target }
+
+pub fn ask_the_way() {
+  guest = talk.guest else return
+  @last_offered = none
+  @store.change(it => it.ask(guest))
+}
+
+pub fn hand_over() {
+  guest = talk.guest else return
+  if @progress.is_delivered() { return }
+  (seen, target) = (@number, @errand.target)
+  @last_offered = guest
+
+  // Another tab may have moved on to an errand that has another target.
+  @store.change(it => if it.errand == seen { it.offer(guest, target) })
+  if guest == target { talk.walk_to(guest) }
+}
+
+pub fn take_next_errand() { @store.change(it => it.take_next_errand()) }
+
+// Everyone who has the relation that the errand names. The player can have them marked.
+pub live candidates = clues.suspects(party.reunion, @errand.clues[..1])
+
+var marking: errands.Errand? = none
+pub live is_marking = @marking == @errand and not @progress.is_delivered()
+pub live marked = Set.of(if @is_marking { @candidates } else { List<Id>() })
+
+pub fn toggle_marks() {
+  if @is_marking {
+    @marking = none
+  } else {
+    @marking = @errand
+    talk.show_on_tree(@candidates + [party.reunion.player])
+  }
+}

@@ -1,0 +1,88 @@
+// The note that says what to carry, and to whom.
+import icons { Icon }
+import ../rules/clues
+import ../rules/errands { Dish }
+import ../state/meal
+import ../state/party
+import ./dishes { DishIcon }
+
+pub view ErrandCard() {
+  live number = meal.progress.errand + 1
+  live is_delivered = meal.progress.is_delivered()
+
+  <section class="errand" class.delivered={@is_delivered} aria-label="Errand">
+    <header>
+      <p class="number">
+        "Errand {@number}"
+        if @number <= Dish.all.size { " of {Dish.all.size}" }
+      </p>
+      <Stars count={meal.progress.stars()}/>
+    </header>
+    <div class="order" aria-live="polite">
+      <DishIcon dish={meal.errand.dish}/>
+      if @is_delivered { <Delivered/> } else { <Order/> }
+    </div>
+    if @is_delivered {
+      <button class="primary" autofocus on.click={meal.take_next_errand()}>"Next errand"</button>
+    } else {
+      <button class="small mark" aria-pressed={meal.is_marking} on.click={meal.toggle_marks()}>
+        <Icon name={icons.map_pin}/>
+        if meal.candidates.size == 1 {
+          "Mark them on the tree"
+        } else {
+          "Mark all {meal.candidates.size} on the tree"
+        }
+      </button>
+    }
+  </section>
+}
+
+// Beside each detail is the number of guests who still fit, which ends at one.
+view Order() {
+  live list = meal.errand.clues
+
+  <div>
+    <h2>
+      "Take the {meal.errand.dish.name} to your "
+      if @list[0] is :relation(term) { <b>{term}</b> }
+    </h2>
+    if @list.size > 1 {
+      <p class="count">"{meal.candidates.size} guests fit that. It's the one who…"</p>
+      <ol>
+        for i in 1..@list.size {
+          <li>
+            "{clues.words(party.reunion, @list[i])} "
+            <span data-tip="How many guests still fit">
+              "{clues.suspects(party.reunion, @list[..i + 1]).size} left"
+            </span>
+          </li>
+        }
+      </ol>
+    } else {
+      <p class="count">"Only one guest fits that."</p>
+    }
+  </div>
+}
+
+view Delivered() {
+  live target = meal.errand.target
+
+  <div>
+    <h2>"Delivered!"</h2>
+    <p>
+      "{party.reunion.person(@target).full_name()}, your {party.reunion.relations[@target][0]}, "
+      "has the {meal.errand.dish.name}."
+    </p>
+  </div>
+}
+
+pub view Stars(count: Int) {
+  <span
+    class="stars"
+    role="img"
+    aria-label="{count} of 3 stars"
+    data-tip="Each wrong guest costs a star, and so does every second question."
+  >
+    for star in 1..=3 { <span class.lost={star > count}>"★"</span> }
+  </span>
+}

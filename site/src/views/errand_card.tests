@@ -1,0 +1,94 @@
+// In the first family the bread is for Liam Mensah, who sits just to the left of the player.
+import test_tabs { BrowserTab, css, open_tab, role, wait }
+
+with test_tabs
+
+fn open() -> BrowserTab {
+  tab = open_tab("/")
+  tab.resize(1400, 840)
+  tab
+}
+
+fn stars(tab: BrowserTab) -> Text? { tab.attribute(css(".errand .stars"), "aria-label") }
+fn reply(tab: BrowserTab) -> Text { tab.texts(css(".reply")).join("") }
+
+test "the errand narrows nine first cousins down to one" {
+  tab = open()
+  expect tab.texts(css(".errand h2")) == ["Take the bread to your first cousin"]
+  expect tab.is_visible("9 guests fit that. It's the one who…")
+  expect tab.texts(css(".errand li")) == ["is wearing blue 2 left", "has a Roman nose 1 left"]
+}
+
+test "the right guest takes the dish, and the next errand is the gravy" {
+  tab = open()
+  tab.click("Liam Mensah")
+  expect tab.has_text(css(".looks"), "In blue.") and tab.has_text(css(".looks"), "a Roman nose")
+  tab.click("Hand over the bread")
+  expect tab.is_visible("Liam Mensah, your first cousin, has the bread.")
+  expect stars(tab) == "3 of 3 stars" and not tab.is_visible("Ask the way")
+  tab.double_click("Next errand")
+  expect tab.texts(css(".errand h2")) == ["Take the gravy to your second cousin once removed"]
+  expect tab.is_visible("Errand 2 of 8") and tab.is_visible("Ask the way")
+}
+
+test "a wrong guest says why, and costs one star however often they're offered it" {
+  tab = open()
+  tab.click("Rory Honey")
+  tab.double_click("Hand over the bread")
+  expect reply(tab) == "“I'm your father, and that's for your first cousin.”"
+  expect stars(tab) == "2 of 3 stars"
+
+  tab.click("Ask the way")
+  expect reply(tab).starts_with("“You want my nephew, a few chairs to the left.")
+  tab.click("Hand over the bread")
+  expect reply(tab) == "“I'm your father, and that's for your first cousin.”"
+  expect stars(tab) == "2 of 3 stars"
+}
+
+test "directions lead from guest to guest, and the second question costs a star" {
+  tab = open()
+  tab.click("Xavi Kovac")
+  tab.click("Ask the way")
+  expect tab.texts(css(".bubble")) == ["← You want my first cousin once removed!"]
+  expect reply(tab).ends_with("Ask my great-aunt Esme. He's her son.”")
+    and stars(tab) == "3 of 3 stars"
+  tab.click("Go to Esme")
+  wait(3s)
+  tab.click("Ask the way")
+  expect reply(tab) == "“You want my son Liam, 9 seats to the right.”"
+    and stars(tab) == "2 of 3 stars"
+  tab.click("Go to Liam")
+  tab.click("Hand over the bread")
+  expect tab.is_visible("Delivered!") and stars(tab) == "2 of 3 stars"
+}
+
+test "marks show every first cousin, and go when the dish arrives" {
+  tab = open()
+  tab.click("Liam Mensah")
+  tab.click("Mark all 9 on the tree")
+  wait(3s)
+  expect (tab.attribute(css(".marks"), "d") else "").bytes.count(letter => letter == 'M') == 9
+  tab.click("Walk over")
+  wait(3s)
+  expect tab.texts(css(".marked .first-name")) == ["Umar", "Liam"]
+  tab.click("Hand over the bread")
+  expect tab.count(css(".marked")) == 0
+}
+
+test "progress outlasts a reload, is shared with another tab, and is kept for each family" {
+  tab = open()
+  other = open()
+  tab.click("Rory Honey")
+  tab.click("Hand over the bread")
+  tab.reload()
+  expect stars(tab) == "2 of 3 stars" and stars(other) == "2 of 3 stars"
+  tab.visit("/?family=2")
+  expect stars(tab) == "3 of 3 stars"
+}
+
+test "a save that skips ahead, or a family that isn't a number, starts afresh" {
+  tab = open()
+  tab.store(:local, "meal-1", `{"errand":5,"earned":[],"asked":[],"refused":[]}`)
+  tab.visit("/?family=nonsense")
+  expect tab.is_visible("Errand 1 of 8") and tab.is_visible("Liam Mensah")
+}
