@@ -44,7 +44,7 @@ pub fn households(reunion: Reunion) -> List<Household> {
     if not seating.is_host(reunion.family, host) { continue }
     members = seating.household(reunion.family, host)
     generation = reunion.person(host).generation
-    center = members.sum(id => position(reunion, id)) / F64(members.size)
+    center = center_of(members, reunion)
     rows[generation].push(Household {
       host,
       members,
@@ -56,6 +56,10 @@ pub fn households(reunion: Reunion) -> List<Household> {
 
   for edit row in rows { give_way(edit row, weights) }
   rows.flat_map(row => row)
+}
+
+fn center_of(members: [Id], reunion: Reunion) -> F64 {
+  members.sum(id => position(reunion, id)) / F64(members.size)
 }
 
 fn count_descendants(reunion: Reunion) -> List<Int> {
@@ -83,8 +87,51 @@ fn give_way(edit row: List<Household>, weights: [Int]) {
 
 // Whether the household's faces can be drawn without touching a neighbor's, who may be three, if a
 // seat is `scale` pixels wide and a face needs `pitch`.
-pub fn Household.has_room(self, scale: F64, pitch: F64) -> Bool {
+fn Household.has_room(self, scale: F64, pitch: F64) -> Bool {
   scale >= pitch or @room * scale >= F64(@members.size + 3) / 2.0 * pitch
+}
+
+// Chooses the faces to draw. Those on the `route` always show, and any others make way for them.
+pub fn faces_to_draw(
+  reunion: Reunion,
+  nearby: [Household],
+  route: [Id],
+  scale: F64,
+  pitch: F64,
+) -> List<Household> {
+  var on_route = List<Household>(), others = List<Household>()
+  for household in nearby {
+    has_room = household.has_room(scale, pitch)
+    if household.members.any(id => route.has(id)) {
+      on_route.push(if has_room { household } else { household.only(route, reunion) })
+    } else if has_room {
+      others.push(household)
+    }
+  }
+
+  face_width = pitch / scale
+  push_apart(edit on_route, face_width)
+  others.filter(other => on_route.all(it => it.overlap(other, face_width) <= 0.0)) + on_route
+}
+
+fn Household.only(self, people: [Id], reunion: Reunion) -> Household {
+  members = @members.filter(id => people.has(id))
+  Household { ..self, members, center: center_of(members, reunion) }
+}
+
+// By how many seats two households' faces run into each other.
+fn Household.overlap(self, other: Household, face_width: F64) -> F64 {
+  if @generation != other.generation { return 0.0 }
+  F64(@members.size + other.members.size) / 2.0 * face_width - (@center - other.center).abs()
+}
+
+// A route passes through a row twice at most, once on the way up and once on the way down.
+fn push_apart(edit households: List<Household>, face_width: F64) {
+  for i in 1..households.size {
+    shift = max(households[i - 1].overlap(households[i], face_width), 0.0) / 2.0
+    households[i - 1].center -= shift
+    households[i].center += shift
+  }
 }
 
 // For each guest, how many generations the player has to go up to find an ancestor whom they share.

@@ -22,18 +22,23 @@ test "shared ancestors are counted from the player" {
   expect back[named(family, "Sam")] is none
 }
 
-test "everyone is in one household, and those that have room never overlap" {
+test "everyone is in one household, and a whole route is drawn with no faces overlapping" {
   party = generate(1)
   all = households(party)
   expect all.flat_map(household => household.members).sorted() == party.family.ids()
 
   (scale, pitch) = (each(0.4, 3.0, 20.0, 43.0, 44.0), 44.0)
-  shown = all.filter(household => household.has_room(scale, pitch))
+  route = party.tie(
+    party.player,
+    party.seating.guest_at[party.seat(party.player) + each(3, 5, 40, 700)],
+  ).path()
+  shown = faces_to_draw(party, all, route, scale, pitch).sorted_by(it => (it.generation, it.center))
+  expect route.all(id => shown.any(household => household.members.has(id)))
   expect shown.size >= 5
   for i in 1..shown.size {
     (left, right) = (shown[i - 1], shown[i])
     if left.generation != right.generation { continue }
     expect (right.center - left.center) * scale
-      >= F64(left.members.size + right.members.size) / 2.0 * pitch
+      >= F64(left.members.size + right.members.size) / 2.0 * pitch - 0.000001
   }
 }

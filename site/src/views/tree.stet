@@ -28,15 +28,11 @@ live pitch = if @has_names { 46.0 } else { @face_size + 3.0 }
 fn row_y(generation: Int) -> F64 { @top_y + @row_gap * F64(generation) }
 fn x_of(position: F64) -> F64 { viewport.camera.x_of(position, viewport.frame) }
 
-// The households that link the player to the chosen guest always show, and go on top.
-live on_route = @households.filter(household => is_on_route(household))
-live off_route = @households.filter(household => not is_on_route(household))
-
-fn is_on_route(household: Household) -> Bool { household.members.any(id => talk.path.has(id)) }
-
 pub view Tree(on.press: Id) {
-  live shown =
-    @off_route.filter(it => it.has_room(viewport.camera.scale, @pitch) and is_in_view(it))
+  live first = viewport.camera.position_at(-120.0, viewport.frame)
+  live end = viewport.camera.position_at(viewport.frame.width + 120.0, viewport.frame)
+  live nearby = @households.filter(household => @first < household.center < @end)
+  live shown = chart.faces_to_draw(party.reunion, @nearby, talk.path, viewport.camera.scale, @pitch)
 
   <g class="tree" opacity={viewport.lift}>
     // In here, x is in seats and y is in generations.
@@ -45,14 +41,10 @@ pub view Tree(on.press: Id) {
       if talk.tie is some(tie) { <Route tie={tie}/> }
       if meal.is_marking { <Marks/> }
     </g>
-    for household in @shown + @on_route.filter(it => is_in_view(it)) {
+    for household in @shown {
       <Faces household={household} on.press={on.press(value)}/>
     }
   </g>
-}
-
-fn is_in_view(household: Household) -> Bool {
-  -120.0 < x_of(household.center) < viewport.frame.width + 120.0
 }
 
 // Branches are chosen for a longer stretch than shows, so that most frames can keep the last ones.
