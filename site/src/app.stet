@@ -1,6 +1,8 @@
 import widgets/tooltips
+import ./state/meal
 import ./state/party
 import ./views/errand_card { ErrandCard }
+import ./views/finale { FinalToast }
 import ./views/guest_card { GuestCard }
 import ./views/stage { Stage }
 
@@ -14,6 +16,7 @@ view Page() {
     </header>
     <Stage/>
     <div class="cards"><ErrandCard/><GuestCard/></div>
+    if meal.is_toasting { <FinalToast/> }
     <tooltips.Tooltips/>
   </main>
 }

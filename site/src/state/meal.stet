@@ -1,4 +1,5 @@
 // The errand in hand. Each family's progress is saved in the browser.
+import json { Json }
 import storage
 import ../rules/clues
 import ../rules/directions { directions }
@@ -9,11 +10,23 @@ import ../rules/speech
 import ./party
 import ./talk
 
-live store = storage.slot("meal-{party.seed}", Progress())
+data Saved { by_seed: Map<Int, Progress> = Map() }
+Saved is Json
 
-pub live progress = @store.value
+live store = storage.slot("meals", Saved {})
+
+pub live progress = @store.value.by_seed.get(party.seed) else Progress()
 live number = @progress.errand
 pub live errand = errands.errand(party.reunion, @number)
+
+// Another tab may have moved on to a later errand, which a press in this one wasn't meant for.
+fn change(step: pure fn(edit Progress)) {
+  (seed, seen) = (party.seed, @number)
+  @store.change(saved => {
+    edit latest = saved.by_seed.get_or_insert(seed, Progress())
+    if latest.errand == seen { step(edit latest) }
+  })
+}
 
 // A guest has a short line for the bubble, a longer one for the card, and maybe someone to suggest.
 pub data Reply { call: Text, words: Text, next: Id? = none }
@@ -55,21 +68,22 @@ pub fn is_served(guest: Id) -> Bool { @progress.is_delivered() and guest == @err
 pub fn ask_the_way() {
   guest = talk.guest else return
   @last_offered = none
-  @store.change(it => it.ask(guest))
+  change(it => it.ask(guest))
 }
 
 pub fn hand_over() {
   guest = talk.guest else return
   if @progress.is_delivered() { return }
-  (seen, target) = (@number, @errand.target)
+  target = @errand.target
   @last_offered = guest
-
-  // Another tab may have moved on to an errand that has another target.
-  @store.change(it => if it.errand == seen { it.offer(guest, target) })
+  change(it => it.offer(guest, target))
   if guest == target { talk.walk_to(guest) }
 }
 
-pub fn take_next_errand() { @store.change(it => it.take_next_errand()) }
+pub fn take_next_errand() {
+  sit_down()
+  change(it => it.take_next_errand())
+}
 
 // Everyone who has the relation that the errand names. The player can have them marked.
 pub live candidates = clues.suspects(party.reunion, @errand.clues[..1])
@@ -86,3 +100,11 @@ pub fn toggle_marks() {
     talk.show_on_tree(@candidates + [party.reunion.player])
   }
 }
+
+// When the last dish of the first round has arrived, the family makes a toast before it goes on.
+var has_stood_up = false
+pub live is_toasting = @has_stood_up and @is_meal_over
+pub live is_meal_over = @progress.is_delivered() and @progress.earned.size == errands.Dish.all.size
+
+pub fn stand_for_toast() { @has_stood_up = true }
+pub fn sit_down() { @has_stood_up = false }

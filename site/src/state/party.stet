@@ -2,7 +2,7 @@
 import router
 import ../rules/reunion { generate }
 
-pub const largest_seed = 999_999
+const largest_seed = 999_999
 const first_seed = 1
 
 pub live seed = seed_in(router.query("family")) else first_seed
@@ -11,4 +11,10 @@ pub live reunion = generate(@seed)
 fn seed_in(text: Text?) -> Int? {
   number = try (try text).to_int()
   if 0 <= number <= largest_seed { number } else { none }
+}
+
+// Back returns to this family, whose progress is still saved.
+pub fn meet_another_family() {
+  other = (@seed + 1 + Random.below(largest_seed)) % (largest_seed + 1)
+  router.push("?family={other}")
 }

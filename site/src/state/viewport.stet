@@ -50,7 +50,7 @@ pub live unit = max(@camera.scale / 100.0, 0.15)
 pub live lift = eased((0.92 - @camera.scale / @frame.near_scale()) / 0.42)
 
 // Where the far edge of the tabletop is on the stage. It sinks to make room for the tree.
-pub live table_y = @frame.height - (150.0 - 46.0 * @lift) * @unit
+pub live table_y = @frame.height - (170.0 - 66.0 * @lift) * @unit
 
 // Where the camera will be once it has landed. Presses that come quickly add up from here.
 var destination: Camera? = none

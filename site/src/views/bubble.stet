@@ -12,7 +12,7 @@ pub view Bubble(guest: Id) {
   live x = viewport.camera.x_of(position(party.reunion, guest), viewport.frame)
   live margin = min(bubble_width + 12.0, viewport.frame.width) / 2.0
   live middle = @x.clamp(@margin, viewport.frame.width - @margin)
-  live bottom = viewport.frame.height - viewport.table_y + 134.0 * viewport.unit
+  live bottom = viewport.frame.height - max(viewport.table_y - 134.0 * viewport.unit, 84.0)
 
   if 24.0 < @x < viewport.frame.width - 24.0 {
     <div class="speech" aria-hidden="true" style.bottom="{@bottom}px" key={@words}>

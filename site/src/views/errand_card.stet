@@ -22,7 +22,11 @@ pub view ErrandCard() {
       <DishIcon dish={meal.errand.dish}/>
       if @is_delivered { <Delivered/> } else { <Order/> }
     </div>
-    if @is_delivered {
+    if meal.is_meal_over {
+      <button class="primary" autofocus on.click={meal.stand_for_toast()}>
+        "Stand for the toast"
+      </button>
+    } else if @is_delivered {
       <button class="primary" autofocus on.click={meal.take_next_errand()}>"Next errand"</button>
     } else {
       <button class="small mark" aria-pressed={meal.is_marking} on.click={meal.toggle_marks()}>

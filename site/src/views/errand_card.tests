@@ -88,7 +88,7 @@ test "progress outlasts a reload, is shared with another tab, and is kept for ea
 
 test "a save that skips ahead, or a family that isn't a number, starts afresh" {
   tab = open()
-  tab.store(:local, "meal-1", `{"errand":5,"earned":[],"asked":[],"refused":[]}`)
+  tab.store(:local, "meals", `{"by_seed":[[1,{"errand":5,"earned":[]}]]}`)
   tab.visit("/?family=nonsense")
   expect tab.is_visible("Errand 1 of 8") and tab.is_visible("Liam Mensah")
 }

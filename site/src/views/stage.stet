@@ -9,6 +9,7 @@ import ./face { CameoOutline }
 import ./garden { Garden }
 import ./table { Table }
 import ./tree { Legend, Tree }
+import ./walker { Walker }
 
 var pointers = gestures.Pointers.new()
 var flick = gestures.Flick.new()
@@ -84,6 +85,7 @@ pub view Stage() {
       if viewport.lift > 0.0 { <Tree on.press={@touched = value}/> }
       <rect class="lawn" y={@lawn_y} width={@frame.width} height={@frame.height - @lawn_y}/>
       <Table on.press={@touched = value}/>
+      if viewport.lift < 0.5 { <Walker/> }
     </svg>
     if viewport.lift < 0.3 and talk.guest is some(guest) { <Bubble guest={guest}/> }
     if viewport.lift > 0.6 { <Legend/> }

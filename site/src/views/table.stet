@@ -8,6 +8,7 @@ import ../state/talk
 import ../state/viewport
 import ./crowd { Crowd }
 import ./face { Bust, Mood }
+import ./walker { Served }
 
 // With narrower seats than this there would be too many faces to draw, and too small to read.
 pub live shows_faces = viewport.camera.scale >= max(22.0, viewport.frame.width / 64.0)
@@ -65,6 +66,7 @@ view Place(seat: Seat, on.press: Id) {
     if not @is_player and @person.age() != :portrait {
       <path class="hands complexion" d="M-32 4h3M29 4h3" style.--tone="{@person.looks.skin}%"/>
     }
+    if meal.is_served(@id) { <Served/> }
     <g class="place-card" class.yours={@is_player}>
       <rect x="-37" y="35" width="74" height="27" rx="2"/>
       <text class="first-name" y="48">

@@ -1,0 +1,46 @@
+// The end of the meal, when the family raises a glass to the player.
+import widgets/dialog
+import ../rules/errands { Dish }
+import ../state/meal
+import ../state/party
+import ./dishes { DishIcon }
+import ./errand_card { Stars }
+import ./face { Avatar }
+
+pub view FinalToast() {
+  live earned = meal.progress.earned
+  live total = @earned.sum(stars => Int(stars))
+
+  <dialog.Dialog class="final-toast" aria-label="A toast" on.close={meal.sit_down()}>
+    <h2>"A toast to {party.reunion.person(party.reunion.player).name}!"</h2>
+    <p class="total">
+      "{party.reunion.size().with_commas()} glasses are raised. You earned {@total} of {3 * Dish.all.size} stars."
+    </p>
+    <ol>
+      for number, stars in @earned key number { <Course number={number} stars={stars}/> }
+    </ol>
+    <footer>
+      <button
+        on.click={
+          meal.take_next_errand()
+          party.meet_another_family()
+        }
+      >
+        "Meet another family"
+      </button>
+      <button class="primary" autofocus on.click={meal.take_next_errand()}>"Serve seconds"</button>
+    </footer>
+  </dialog.Dialog>
+}
+
+view Course(number: Size, stars: Int) {
+  live errand = errands.errand(party.reunion, number)
+  live guest = party.reunion.person(@errand.target)
+
+  <li>
+    <div class="picture"><Avatar person={@guest}/><DishIcon dish={@errand.dish}/></div>
+    <b>{@guest.full_name()}</b>
+    <small>{party.reunion.term(party.reunion.player, @errand.target)}</small>
+    <Stars count={stars}/>
+  </li>
+}

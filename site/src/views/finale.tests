@@ -1,0 +1,38 @@
+import test_tabs { BrowserTab, css, open_tab }
+
+with test_tabs
+
+// The cake has just been delivered.
+fn at_the_toast() -> BrowserTab {
+  tab = open_tab("/")
+  tab.store(:local, "meals", `{"by_seed":[[1,{"errand":7,"earned":[3,2,3,3,1,3,2,3]}]]}`)
+  tab.click("Stand for the toast")
+  tab
+}
+
+test "the toast adds up the stars, and lists who got each dish" {
+  tab = at_the_toast()
+  expect tab.texts(css(".total")) == ["2,997 glasses are raised. You earned 20 of 24 stars."]
+  expect tab.texts(css("dialog li b"))[..2] == ["Liam Mensah", "Leah Patel"]
+  expect tab.texts(css("dialog li small"))[..3]
+    == ["first cousin", "second cousin once removed", "great-aunt"]
+}
+
+test "the errands go on after the toast" {
+  tab = at_the_toast()
+  tab.press("escape")
+  tab.click("Stand for the toast")
+  tab.click("Serve seconds")
+  expect tab.is_visible("Errand 9") and tab.count(css("dialog")) == 0
+  expect tab.count(css(".walker .dish")) == 1
+}
+
+test "another family starts at its own first errand, and Back returns to this one" {
+  tab = at_the_toast()
+  tab.click("Meet another family")
+  expect tab.is_visible("Errand 1 of 8")
+    and tab.is_visible("Your chair")
+    and not tab.is_visible("Liam Mensah")
+  tab.back()
+  expect tab.is_visible("Errand 9") and tab.is_visible("Liam Mensah")
+}
