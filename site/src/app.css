@@ -13,7 +13,7 @@ hgroup { display: flex; flex: 1; align-items: baseline; gap: 14px; min-width: 0;
 h1 { margin: 0; font-size: 1.4rem; color: var(--wine) }
 hgroup p { margin: 0; color: var(--faded-ink); font-size: 0.9rem }
 
-.cards { display: flex; flex: 1; gap: 24px; min-height: 0; padding: 10px 16px 12px }
+.cards { display: flex; flex: 1; gap: 24px; min-height: 0; padding: 4px 16px 12px }
 
 @media (max-width: 759px) {
   .cards { flex-direction: column; gap: 12px; overflow: auto; padding: 8px 12px 16px }

@@ -4,6 +4,7 @@ import ./state/party
 import ./views/errand_card { ErrandCard }
 import ./views/finale { FinalToast }
 import ./views/guest_card { GuestCard }
+import ./views/overview { Overview }
 import ./views/stage { Stage }
 
 view Page() {
@@ -15,6 +16,7 @@ view Page() {
       </hgroup>
     </header>
     <Stage/>
+    <Overview/>
     <div class="cards"><ErrandCard/><GuestCard/></div>
     if meal.is_toasting { <FinalToast/> }
     <tooltips.Tooltips/>

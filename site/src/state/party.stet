@@ -1,5 +1,6 @@
 // The reunion that's on the page. Its seed is in the address, so a link leads to the same family.
 import router
+import ../rules/chart
 import ../rules/reunion { generate }
 
 const largest_seed = 999_999
@@ -7,6 +8,7 @@ const first_seed = 1
 
 pub live seed = seed_in(router.query("family")) else first_seed
 pub live reunion = generate(@seed)
+pub live households = chart.households(@reunion)
 
 fn seed_in(text: Text?) -> Int? {
   number = try (try text).to_int()

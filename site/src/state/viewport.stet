@@ -69,6 +69,11 @@ pub fn follow(motion: Motion) {
 // Zooms about a point that's `x` pixels along the stage.
 pub fn zoom(factor: F64, x: F64) { fly_to(@heading.moved(x, 0.0, factor, @frame)) }
 
+pub fn jump_to(position: F64) {
+  stop()
+  @aim = Camera { center: position, scale: @camera.scale }
+}
+
 pub fn go_home() { fly_to(@home) }
 
 pub action fly_to(place: Camera) {

@@ -1,6 +1,5 @@
 // The picture, and the gestures that move along it.
 import extra/gestures
-import extra/zoomable/buttons { Buttons }
 import ../rules/family { Id }
 import ../state/talk
 import ../state/viewport
@@ -89,10 +88,5 @@ pub view Stage() {
     </svg>
     if viewport.lift < 0.3 and talk.guest is some(guest) { <Bubble guest={guest}/> }
     if viewport.lift > 0.6 { <Legend/> }
-    <Buttons
-      can_zoom_in={viewport.heading.scale < @frame.closest_scale()}
-      can_zoom_out={viewport.heading.scale > @frame.far_scale()}
-      on.zoom={viewport.zoom(value, @frame.width / 2.0)}
-    />
   </div>
 }

@@ -10,7 +10,6 @@ import ../state/viewport
 import ./face { Cameo }
 
 live branches = chart.branches(party.reunion)
-live households = chart.households(party.reunion)
 
 // The youngest row hangs just above the guests' heads, and the founders' rises to the top.
 live heads_y = viewport.table_y - 122.0 * viewport.unit
@@ -31,7 +30,7 @@ fn x_of(position: F64) -> F64 { viewport.camera.x_of(position, viewport.frame) }
 pub view Tree(on.press: Id) {
   live first = viewport.camera.position_at(-120.0, viewport.frame)
   live end = viewport.camera.position_at(viewport.frame.width + 120.0, viewport.frame)
-  live nearby = @households.filter(household => @first < household.center < @end)
+  live nearby = party.households.filter(household => @first < household.center < @end)
   live shown = chart.faces_to_draw(party.reunion, @nearby, talk.path, viewport.camera.scale, @pitch)
 
   <g class="tree" opacity={viewport.lift}>
@@ -100,7 +99,7 @@ view Marks() {
 
 fn weddings(first: F64, end: F64) -> Text {
   var path = ""
-  for household in @households {
+  for household in party.households {
     width = F64(household.members.size - 1)
     if width == 0.0 or not first - 2.0 <= household.center <= end + 2.0 { continue }
     path.add("M{household.center - width / 2.0} {household.generation}h{width}")
