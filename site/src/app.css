@@ -12,6 +12,8 @@ header {
 hgroup { display: flex; flex: 1; align-items: baseline; gap: 14px; min-width: 0; white-space: nowrap }
 h1 { margin: 0; font-size: 1.4rem; color: var(--wine) }
 hgroup p { margin: 0; color: var(--faded-ink); font-size: 0.9rem }
+.search { width: clamp(110px, 22vw, 280px) }
+.search :global(input) { width: 100% }
 
 .cards { display: flex; flex: 1; gap: 24px; min-height: 0; padding: 4px 16px 12px }
 

@@ -4,6 +4,7 @@ import ./state/party
 import ./views/errand_card { ErrandCard }
 import ./views/finale { FinalToast }
 import ./views/guest_card { GuestCard }
+import ./views/guest_search { GuestSearch }
 import ./views/overview { Overview }
 import ./views/stage { Stage }
 
@@ -14,6 +15,7 @@ view Page() {
         <h1>"The Endless Family Table"</h1>
         <p>"{party.reunion.size().with_commas()} guests, eight generations"</p>
       </hgroup>
+      <div class="search"><GuestSearch/></div>
     </header>
     <Stage/>
     <Overview/>

@@ -56,7 +56,7 @@ fn choose_target(reunion: Reunion, number: Size, edit rng: Rng) -> Id {
 
 // The first errand shouldn't be a long walk.
 fn nearest_few(reunion: Reunion, guests: [Id]) -> List<Id> {
-  var nearest = guests.sorted_by(id => (Int(reunion.seat(id)) - reunion.seat(reunion.player)).abs())
+  var nearest = guests.sorted_by(id => reunion.seats_from_player(id))
   nearest.truncate(2)
   nearest
 }

@@ -54,6 +54,8 @@ pub fn Reunion.size(self) -> Size { @family.size() }
 pub fn Reunion.person(self, id: Id) -> read Person { @family.people[id] }
 pub fn Reunion.seat(self, id: Id) -> Seat { @seating.seat_of[id] }
 
+pub fn Reunion.seats_from_player(self, id: Id) -> Int { (Int(@seat(id)) - @seat(@player)).abs() }
+
 pub fn Reunion.tie(self, from: Id, to: Id) -> Tie {
   kinship.closest(@family, from, to)
     else panic("every guest descends from the founders, or married someone who does")

@@ -11,7 +11,7 @@ import ./face { Avatar }
 import ./lineage { Lineage }
 
 pub view GuestCard() {
-  <section class="guest-card" aria-label="Guest" tabindex="-1">
+  <section id="guest-card" class="guest-card" aria-label="Guest" tabindex="-1">
     if talk.tie is some(tie) { <Guest tie={tie}/> } else { <Welcome/> }
   </section>
 }
