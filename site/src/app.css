@@ -17,6 +17,14 @@ hgroup p { margin: 0; color: var(--faded-ink); font-size: 0.9rem }
 
 .cards { display: flex; flex: 1; gap: 24px; min-height: 0; padding: 4px 16px 12px }
 
+@media (max-width: 999px) {
+  hgroup p, .label { display: none }
+}
+
 @media (max-width: 759px) {
+  header { gap: 0; padding: 0 4px 0 12px }
+  header button { padding-inline: 9px }
+  h1 { font-size: 1rem; line-height: 1.05; white-space: normal }
+  .search { width: 124px; margin-inline: 6px }
   .cards { flex-direction: column; gap: 12px; overflow: auto; padding: 8px 12px 16px }
 }

@@ -1,26 +1,41 @@
+// The page. rules/ has what can be proved, state/ has the vars, and views/ draws them.
+import icons { Icon }
 import widgets/tooltips
+import ./state/commands
 import ./state/meal
 import ./state/party
 import ./views/errand_card { ErrandCard }
 import ./views/finale { FinalToast }
 import ./views/guest_card { GuestCard }
 import ./views/guest_search { GuestSearch }
+import ./views/help { Help }
 import ./views/overview { Overview }
 import ./views/stage { Stage }
 
 view Page() {
-  <main class="reunion light" key={party.seed}>
-    <header>
-      <hgroup>
-        <h1>"The Endless Family Table"</h1>
-        <p>"{party.reunion.size().with_commas()} guests, eight generations"</p>
-      </hgroup>
-      <div class="search"><GuestSearch/></div>
-    </header>
+  <main class="reunion light" key={party.seed} on.keydown={commands.hear(event)}>
+    <Header/>
     <Stage/>
     <Overview/>
     <div class="cards"><ErrandCard/><GuestCard/></div>
     if meal.is_toasting { <FinalToast/> }
+    if commands.is_help_open { <Help/> }
     <tooltips.Tooltips/>
   </main>
+}
+
+view Header() {
+  <header>
+    <hgroup>
+      <h1>"The Endless Family Table"</h1>
+      <p>"{party.reunion.size().with_commas()} guests, eight generations"</p>
+    </hgroup>
+    <div class="search"><GuestSearch/></div>
+    <button class="ghost" aria-label="Another family" on.click={party.meet_another_family()}>
+      <Icon name={icons.dices}/><span class="label">"Another family"</span>
+    </button>
+    <button class="ghost" aria-label="How to play" on.click={commands.run(:help)}>
+      <Icon name={icons.circle_question_mark}/><span class="label">"How to play"</span>
+    </button>
+  </header>
 }

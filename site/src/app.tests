@@ -1,4 +1,4 @@
-import test_tabs { css, open_tab }
+import test_tabs { css, open_tab, wait }
 import ./rules/reunion { generate }
 
 with test_tabs
@@ -14,4 +14,62 @@ test "the page opens at the player's seat, with a card for each of her neighbors
     expect name
       == party.person(party.seating.guest_at[party.seat(party.player) + place - yours]).name
   }
+}
+
+test "the first errand can be played from the keyboard" {
+  tab = open_tab("/")
+  tab.press("g")
+  expect tab.is_visible("Take the bread to your first cousin")
+  for key in ["right", "right", "left", "left", "left"] { tab.press(key) }
+  expect tab.texts(css(".chosen .first-name")) == ["Liam"]
+  tab.press("a")
+  expect tab.texts(css(".bubble")) == ["Why, that's me!"]
+  tab.press("g")
+  tab.press("enter")
+  expect tab.is_visible("Errand 2 of 8")
+}
+
+test "the keys stop at the end of the table, and are left alone in the search field" {
+  tab = open_tab("/")
+  tab.press("/")
+  tab.press("g")
+  expect tab.value("Find a guest") == "g"
+  tab.type("Find a guest", "1")
+  tab.press("enter")
+  tab.press("left")
+  wait(3s)
+  expect tab.has_text(css(".guest-card h2"), "seat 1")
+    and tab.texts(css(".chosen .seat-number")) == ["1"]
+}
+
+test "the help opens and closes" {
+  tab = open_tab("/")
+  tab.press("?")
+  expect tab.is_visible("What's a second cousin once removed?")
+  tab.click("Back to the table")
+  expect not tab.is_visible("What's a second cousin once removed?")
+}
+
+test "a guest from one family isn't still chosen in the next" {
+  tab = open_tab("/")
+  tab.click("Kai Mensah")
+  tab.click("Another family")
+  expect tab.count(css(".relation")) == 0 and tab.is_visible("Your chair")
+}
+
+test "nothing runs off the side of a phone, a tablet or a laptop" {
+  tab = open_tab("/")
+  tab.resize(each(360, 800, 1280), 720)
+  tab.type("Find a guest", "1")
+  tab.press("enter")
+  for part in ["main", "main > header", ".overview", ".cards", ".guest-card", ".errand"] {
+    expect not tab.overflows_horizontally(css(part))
+  }
+}
+
+test "no clicks or typing make the page panic" {
+  set_time_limit(3m)
+  tab = open_tab("/")
+  tab.set_frame_rate(4)
+  tab.run_random_steps(60)
 }

@@ -38,3 +38,7 @@ pub fn show_on_tree(people: [Id]) {
   (left, right) = (positions.min() else return, positions.max() else return)
   viewport.fly_to(Camera.framing(left, right, viewport.frame))
 }
+
+pub fn switch_view() {
+  if viewport.is_at_table { show_on_tree(@path) } else { walk_to(@guest else party.reunion.player) }
+}

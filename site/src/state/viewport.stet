@@ -55,6 +55,7 @@ pub live table_y = @frame.height - (170.0 - 66.0 * @lift) * @unit
 // Where the camera will be once it has landed. Presses that come quickly add up from here.
 var destination: Camera? = none
 pub live heading = if fly_to.running { @destination else @camera } else { @camera }
+pub live is_at_table = @heading.scale > @frame.tree_scale()
 
 pub fn stop() {
   fly_to.stop()
@@ -68,6 +69,13 @@ pub fn follow(motion: Motion) {
 
 // Zooms about a point that's `x` pixels along the stage.
 pub fn zoom(factor: F64, x: F64) { fly_to(@heading.moved(x, 0.0, factor, @frame)) }
+
+// Moves along the table by a share of the stage's width.
+pub fn pan(screens: F64) {
+  fly_to(@heading.moved(0.0, -screens * @frame.width, 1.0, @frame))
+}
+
+pub fn slide_to(position: F64) { fly_to(Camera { center: position, scale: @heading.scale }) }
 
 pub fn jump_to(position: F64) {
   stop()

@@ -1,6 +1,5 @@
 // The card below the table, which says who a guest is and shows how they're related.
 import icons { Icon }
-import ../rules/family { Id }
 import ../rules/kinship { Tie }
 import ../rules/speech
 import ../state/meal
@@ -63,7 +62,7 @@ view Guest(tie: Tie) {
         </button>
       }
 
-      <TreeButton id={@id}/>
+      <TreeButton/>
     </div>
   </div>
   <div class="descent">
@@ -72,14 +71,9 @@ view Guest(tie: Tie) {
   </div>
 }
 
-view TreeButton(id: Id) {
-  live is_at_table = viewport.heading.scale > viewport.frame.tree_scale()
-
-  <button
-    class="ghost"
-    on.click={if @is_at_table { talk.show_on_tree(talk.path) } else { talk.walk_to(id) }}
-  >
-    <Icon name={if @is_at_table { icons.network } else { icons.footprints }}/>
-    if @is_at_table { "See it on the tree" } else { "Walk over" }
+view TreeButton() {
+  <button class="ghost" on.click={talk.switch_view()}>
+    <Icon name={if viewport.is_at_table { icons.network } else { icons.footprints }}/>
+    if viewport.is_at_table { "See it on the tree" } else { "Walk over" }
   </button>
 }

@@ -1,0 +1,38 @@
+import widgets/dialog
+import widgets/shortcuts
+import ../state/commands
+
+pub view Help() {
+  <dialog.Dialog class="help" aria-label="How to play" on.close={commands.close_help()}>
+    <header>
+      <h2>"How to play"</h2>
+      <button autofocus on.click={commands.close_help()}>"Back to the table"</button>
+    </header>
+    <div class="sections">
+      <section>
+        <h3>"Errands"</h3>
+        <p>
+          "Each errand describes just one guest. Greeting guests, searching and looking at the tree "
+          "are free. Each wrong guest costs a star, and so does every second time you ask the way."
+        </p>
+        <h3>"What's a second cousin once removed?"</h3>
+        <p>
+          <b>"First"</b> " cousins share grandparents, " <b>"second"</b> " cousins share "
+          "great-grandparents, and so on up. "
+          <b>"Once removed"</b>
+          " means a generation apart, so "
+          "that's either your second cousin's child or your parent's second cousin. "
+          <b>"Half"</b> " relatives share one ancestor, and not a couple."
+        </p>
+        <h3>"Related twice over"</h3>
+        <p>
+          "Some distant cousins have married. A guest then gives the closest tie, which is the one "
+          "with the fewest steps to a parent, a child or a spouse."
+        </p>
+        <h3>"The portraits"</h3>
+        <p>"The first four generations wouldn't have missed this for anything."</p>
+      </section>
+      <section><h3>"Keys"</h3><shortcuts.Sheet commands={commands.all}/></section>
+    </div>
+  </dialog.Dialog>
+}
