@@ -1,4 +1,4 @@
-.reunion { display: flex; flex-direction: column; height: 100dvh; overflow: clip; background: var(--paper); color: var(--ink) }
+.reunion { display: flex; flex-direction: column; height: 100dvh; overflow: hidden auto; background: var(--paper); color: var(--ink) }
 
 header {
   display: flex;
@@ -15,7 +15,7 @@ hgroup p { margin: 0; color: var(--faded-ink); font-size: 0.9rem }
 .search { width: clamp(110px, 22vw, 280px) }
 .search :global(input) { width: 100% }
 
-.cards { display: flex; flex: 1; gap: 24px; min-height: 0; padding: 4px 16px 12px }
+.cards { display: flex; flex: 1; gap: 24px; min-height: 220px; padding: 4px 16px 12px }
 
 @media (max-width: 999px) {
   hgroup p, .label { display: none }

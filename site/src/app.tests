@@ -67,6 +67,15 @@ test "nothing runs off the side of a phone, a tablet or a laptop" {
   }
 }
 
+test "turning a tablet keeps the player at the table" {
+  tab = open_tab("/")
+  tab.resize(1100, 600)
+  tab.press("left")
+  wait(1s)
+  tab.resize(800, 1200)
+  expect tab.count(css(".tree")) == 0 and tab.texts(css(".chosen .first-name")) == ["Liam"]
+}
+
 test "no clicks or typing make the page panic" {
   set_time_limit(3m)
   tab = open_tab("/")

@@ -94,11 +94,11 @@ pub fn Camera.flight_time(self, goal: Camera, frame: Frame) -> F64 {
   min(250.0 + 220.0 * length, 2400.0)
 }
 
-// Returns none for a trip that's all zoom, where the formulas would divide by nearly zero.
+// Returns none for a trip of less than a stage's width, which needs no drawing back.
 fn Camera.flight_angles(self, goal: Camera, frame: Frame) -> (F64, F64)? {
   stride = 2.0 * (goal.center - @center).abs()
-  if stride < 0.1 { return none }
   (from, to) = (frame.width / @scale, frame.width / goal.scale)
+  if stride < 2.0 * min(from, to) { return none }
   growth = to * to - from * from
   (
     -((growth + stride * stride) / (2.0 * from * stride)).asinh(),

@@ -17,7 +17,7 @@ pub fn choose(choice: Lens) { @lens = choice }
 // The name of each of a lens's colors. style.css has the colors, as `.kinship-0` and so on.
 pub fn legend(of: Lens) -> List<Text> {
   match of {
-    :kinship => ["parent", "grandparent", "great-", "2× great-", "3× great-", "4× great-"]
+    :kinship => ["parent", "grandparent", "great-grandparent", "2× great", "3× great", "4× great"]
     :hair => ["black", "brown", "red", "blond"]
     :noses => Nose.all.map(nose => Text(nose.words))
   }

@@ -9,7 +9,12 @@ var window_size = Window.size()
 task follow_window {
   loop {
     await Window.wait_for(["resize"])
+    old_scale = @frame.near_scale()
     @window_size = Window.size()
+
+    // Someone who's standing at the table is still standing there after their phone has turned.
+    growth = @frame.near_scale() / old_scale
+    @aim = @aim.map(it => Camera { center: it.center, scale: it.scale * growth })
   }
 }
 
@@ -20,9 +25,17 @@ pub live frame = Frame {
   seats: F64(party.reunion.size()),
 }
 
+// These widths are the ones at which the style sheets rearrange the cards.
 fn stage_height(width: F64, height: F64) -> F64 {
-  is_phone = width < 760.0
-  max(if is_phone { height * 0.42 } else { height - 330.0 }, 240.0).round()
+  room = if width < 760.0 {
+    height * 0.42
+  } else if width < 1100.0 {
+    height - min(460.0, height / 2.0)
+  } else {
+    height - 330.0
+  }
+
+  max(room, 240.0).round()
 }
 
 // The camera is at the player's seat until it's moved, and goes back there for a new family.

@@ -18,18 +18,19 @@ p { margin: 0 }
 .stars { color: var(--gold); font-size: 1.15rem; line-height: 1; white-space: nowrap }
 .lost { color: var(--rule) }
 
-.order { display: flex; flex: 1; gap: 12px }
-h2 { margin: 0 0 3px; font: 400 1.2rem/1.2 var(--font-heading); letter-spacing: 0 }
+.order { display: flex; align-items: center; gap: 12px }
+h2 { margin: 0 0 2px; font: 400 1.25rem/1.15 var(--font-heading); letter-spacing: 0 }
 h2 b { color: var(--wine) }
-.count { color: var(--faded-ink); font-size: 0.82rem }
+.count { display: flex; flex-wrap: wrap; align-items: baseline; gap: 0 6px; color: var(--faded-ink); font-size: 0.85rem }
+.count button { font-size: inherit }
 .delivered h2 { color: var(--teal); font-size: 1.5rem; font-weight: 700 }
+.primary { flex: none; align-self: flex-end; margin-top: auto }
 
-ol { display: flex; flex-wrap: wrap; gap: 4px; margin: 3px 0 0; padding: 0; list-style: none }
+.details { display: flex; flex-wrap: wrap; align-items: baseline; gap: 4px; margin-top: 4px }
+.details p { margin-right: 2px; font: italic 1rem var(--font-heading) }
+ol { display: contents; list-style: none }
 li { padding: 1px 8px; border-radius: 11px; background: #f6e8c6; font-size: 0.85rem; font-weight: 600 }
-li span { color: var(--faded-ink); font-size: 0.72rem; font-weight: 400 }
-
-button { flex: none; align-self: flex-end }
-.mark[aria-pressed="true"] { background: #ffd966; color: var(--ink) }
+li span { color: var(--faded-ink); font-size: 0.72rem; font-weight: 400; white-space: nowrap }
 
 @media (max-width: 759px) {
   .errand { width: auto; --dish-size: 40px }

@@ -1,5 +1,4 @@
 // The note that says what to carry, and to whom.
-import icons { Icon }
 import ../rules/clues
 import ../rules/errands { Dish }
 import ../state/meal
@@ -28,43 +27,47 @@ pub view ErrandCard() {
       </button>
     } else if @is_delivered {
       <button class="primary" autofocus on.click={meal.take_next_errand()}>"Next errand"</button>
-    } else {
-      <button class="small mark" aria-pressed={meal.is_marking} on.click={meal.toggle_marks()}>
-        <Icon name={icons.map_pin}/>
-        if meal.candidates.size == 1 {
-          "Mark them on the tree"
-        } else {
-          "Mark all {meal.candidates.size} on the tree"
-        }
-      </button>
+    } else if meal.errand.clues.size > 1 {
+      <Details/>
     }
   </section>
 }
 
-// Beside each detail is the number of guests who still fit, which ends at one.
 view Order() {
-  live list = meal.errand.clues
+  live count = meal.candidates.size
 
   <div>
     <h2>
       "Take the {meal.errand.dish.name} to your "
-      if @list[0] is :relation(term) { <b>{term}</b> }
+      if meal.errand.clues[0] is :relation(term) { <b>{term}</b> }
     </h2>
-    if @list.size > 1 {
-      <p class="count">"{meal.candidates.size} guests fit that. It's the one who…"</p>
-      <ol>
-        for i in 1..@list.size {
-          <li>
-            "{clues.words(party.reunion, @list[i])} "
-            <span data-tip="How many guests still fit">
-              "{clues.suspects(party.reunion, @list[..i + 1]).size} left"
-            </span>
-          </li>
-        }
-      </ol>
-    } else {
-      <p class="count">"Only one guest fits that."</p>
-    }
+    <p class="count">
+      <span>
+        if @count == 1 { "You have just one." } else { "You have {@count}." }
+      </span>
+      <button class="link" on.click={meal.toggle_marks()}>
+        if meal.is_marking { "Clear the marks" } else { "Mark them on the tree" }
+      </button>
+    </p>
+  </div>
+}
+
+// Beside each detail is the number of guests who still fit, which ends at one.
+view Details() {
+  live list = meal.errand.clues
+
+  <div class="details">
+    <p>"It's the one who"</p>
+    <ol>
+      for i in 1..@list.size {
+        <li>
+          "{clues.words(party.reunion, @list[i])} "
+          <span data-tip="How many guests still fit">
+            "{clues.suspects(party.reunion, @list[..i + 1]).size} left"
+          </span>
+        </li>
+      }
+    </ol>
   </div>
 }
 

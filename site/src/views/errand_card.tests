@@ -15,7 +15,7 @@ fn reply(tab: BrowserTab) -> Text { tab.texts(css(".reply")).join("") }
 test "the errand narrows nine first cousins down to one" {
   tab = open()
   expect tab.texts(css(".errand h2")) == ["Take the bread to your first cousin"]
-  expect tab.is_visible("9 guests fit that. It's the one who…")
+  expect tab.is_visible("You have 9.")
   expect tab.texts(css(".errand li")) == ["is wearing blue 2 left", "has a Roman nose 1 left"]
 }
 
@@ -65,7 +65,7 @@ test "directions lead from guest to guest, and the second question costs a star"
 test "marks show every first cousin, and go when the dish arrives" {
   tab = open()
   tab.click("Liam Mensah")
-  tab.click("Mark all 9 on the tree")
+  tab.click("Mark them on the tree")
   wait(3s)
   expect (tab.attribute(css(".marks"), "d") else "").bytes.count(letter => letter == 'M') == 9
   tab.click("Walk over")

@@ -15,7 +15,7 @@ p { margin: 0 }
 .reply { margin-right: 8px; font: italic 1.06rem/1.3 var(--font-heading) }
 .choices { display: flex; flex-wrap: wrap; gap: 6px }
 
-.descent { display: flex; flex: none; flex-direction: column; justify-content: space-between; gap: 6px; width: min(46%, 500px) }
+.descent { display: flex; flex: none; flex-direction: column; justify-content: space-between; gap: 6px; width: min(50%, 520px) }
 
 @media (max-width: 1099px) {
   .guest-card { flex-direction: column }
@@ -24,7 +24,21 @@ p { margin: 0 }
 }
 
 @media (max-width: 759px) {
-  .guest-card { flex: none; overflow: visible }
+  .guest-card { flex: none; overflow: visible; padding-bottom: 48px }
+
+  /* The card may be scrolled out of sight, but what can be done with the guest stays at hand. */
+  .choices {
+    position: fixed;
+    inset: auto 0 0;
+    z-index: 2;
+    flex-wrap: nowrap;
+    padding: 8px 12px;
+    border-top: 1px solid var(--rule);
+    background: var(--paper);
+  }
+
+  .choices button { flex: auto; padding-inline: 8px }
+  .choices :global(svg) { display: none }
   .welcome { gap: 14px; --avatar-size: 64px }
   .welcome h2 { font-size: 1.1rem }
   .welcome p { font-size: 0.9rem; line-height: 1.4 }

@@ -74,6 +74,6 @@ view Guest(tie: Tie) {
 view TreeButton() {
   <button class="ghost" on.click={talk.switch_view()}>
     <Icon name={if viewport.is_at_table { icons.network } else { icons.footprints }}/>
-    if viewport.is_at_table { "See it on the tree" } else { "Walk over" }
+    if viewport.is_at_table { "On the tree" } else { "Walk over" }
   </button>
 }

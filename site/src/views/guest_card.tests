@@ -31,7 +31,7 @@ test "someone who married in is shown beside their spouse" {
 
 test "the tree marks everyone on the way to the guest" {
   tab = talking_to("Kai Mensah")
-  tab.click("See it on the tree")
+  tab.click("On the tree")
   wait(3s)
   expect tab.texts(css(".on-route text")).sorted()
     == ["Esme", "Kai", "Millie", "Rory", "Umar", "You"]

@@ -1,5 +1,5 @@
 .lineage {
-  --avatar-size: 42px;
+  --avatar-size: 40px;
   --link: 2px solid #b7a37e;
   display: flex;
   flex: none;
@@ -9,8 +9,8 @@
 .ancestors, .lines { display: grid; gap: 6px }
 .ancestors { flex: none; width: 60px; padding: 6px 0 2px; border-radius: 14px; background: #efe0bd }
 .lines { position: relative; flex: 1; min-width: 0; padding: 6px 0 2px 8px }
-ol { display: flex; margin: 0; padding: 0; list-style: none }
-li { position: relative; flex: 0 1 58px; min-width: 0 }
+ol { display: grid; grid-template-columns: repeat(var(--columns), minmax(0, 58px)); margin: 0; padding: 0; list-style: none }
+li { position: relative }
 
 /* Each face is joined to the one on its left, and a bracket joins the two lines. */
 li::before { content: ""; position: absolute; top: calc(var(--avatar-size) / 2); left: -50%; width: 100%; border-top: var(--link) }
@@ -43,7 +43,7 @@ button {
 .chosen { --avatar-ring: var(--wine) }
 
 @media (max-width: 759px) {
-  .lineage { --avatar-size: 32px }
+  .lineage { --avatar-size: 30px }
   .ancestors { width: 44px }
   button { font-size: 0.66rem }
 }

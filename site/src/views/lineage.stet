@@ -8,12 +8,13 @@ import ./face { Avatar }
 
 pub view Lineage(tie: Tie) {
   live spouse: Id? = if tie.down[0] == tie.to { none } else { tie.to }
+  live columns = max(tie.up.size - 1, tie.down.size - 1 + tie.marriages())
 
   <div class="lineage" role="group" aria-label="How you're related">
     <div class="ancestors">
       for id in tie.shared_ancestors(party.reunion.family) { <Relative id={id}/> }
     </div>
-    <div class="lines">
+    <div class="lines" style.--columns="{@columns}">
       <Descent label="Your line" line={tie.up}/>
       if tie.down.size > 1 or @spouse is not none {
         <Descent label="Their line" line={tie.down} spouse={@spouse}/>

@@ -1,6 +1,6 @@
 .place { stroke-linecap: round }
 .chair { fill: none; stroke: #3d6350; stroke-width: 5 }
-.canvas { fill: #59483c }
+.canvas { fill: #5f7f86 }
 .gilt { fill: none; stroke: #d5a53f; stroke-width: 9 }
 .beading { fill: none; stroke: #8f6718; stroke-width: 2.4; stroke-dasharray: 0 5 }
 .hands { stroke: var(--skin); stroke-width: 11 }

@@ -63,3 +63,10 @@
 .mark-edges { stroke: var(--ink); stroke-width: 12 }
 .marks { stroke: #ffd966; stroke-width: 9 }
 .glow { fill: #ffd966; stroke: var(--ink); stroke-width: 3 }
+
+@media (max-width: 759px) {
+  .legend { inset-inline: 6px; gap: 6px }
+  .legend button { padding-inline: 6px; font-size: 0.72rem }
+  .legend p { gap: 0 5px; font-size: 0.62rem; line-height: 1.2 }
+  .legend span::before { width: 7px; height: 7px; margin-right: 2px }
+}

@@ -145,6 +145,11 @@ view Face(id: Id) {
     class.player={@is_player}
     class.on-route={talk.path.has(id)}
     class.chosen={talk.guest == id}
+    data-tip={
+      if not @is_player {
+        "{@person.full_name()}, your {party.reunion.relations[id][0]}"
+      }
+    }
   >
     <g transform="scale({@face_size / 100.0})">
       if meal.marked.has(id) { <circle class="glow" r="66"/> }
