@@ -13,7 +13,7 @@ pub type Clue =
   | nose(Nose)
   | outfit(Outfit)
   | glasses(Bool)
-  | grandparent(Id)
+  | grandparent(full_name: Text)
   | name(Text)
   | seat(Seat)
 
@@ -29,12 +29,19 @@ pub fn fits(reunion: Reunion, guest: Id, clue: Clue) -> Bool {
     :nose(nose) => person.looks.nose == nose
     :outfit(outfit) => person.style.outfit == outfit
     :glasses(has_glasses) => person.style.has_glasses == has_glasses
-    :grandparent(elder) => person.parents is some(parents)
-      and (reunion.family.is_parent(elder, parents.mother)
-        or reunion.family.is_parent(elder, parents.father))
+    :grandparent(name) => person.parents is some(parents)
+      and (has_parent_named(reunion, parents.mother, name)
+        or has_parent_named(reunion, parents.father, name))
     :name(name) => person.name == name
     :seat(seat) => reunion.seat(guest) == seat
   }
+}
+
+// Two guests can have the same name, and the player is told nothing but the name.
+fn has_parent_named(reunion: Reunion, child: Id, name: Str) -> Bool {
+  parents = reunion.person(child).parents else return false
+  reunion.person(parents.mother).full_name() == name
+    or reunion.person(parents.father).full_name() == name
 }
 
 pub spec fn fits_all(reunion: Reunion, guest: Id, clues: [Clue]) -> Bool {
@@ -86,7 +93,7 @@ pub fn appearance(reunion: Reunion, guest: Id) -> List<Clue> {
 }
 
 // The words that follow "someone who".
-pub fn words(reunion: Reunion, clue: Clue) -> Text {
+pub fn words(clue: Clue) -> Text {
   match clue {
     :relation(term) => "is your {term}"
     :sex(sex, true) => "is a {by_sex(sex, "girl", "boy")}"
@@ -97,7 +104,7 @@ pub fn words(reunion: Reunion, clue: Clue) -> Text {
     :outfit(outfit) => "is wearing {outfit.name}"
     :glasses(true) => "wears glasses"
     :glasses(false) => "has no glasses"
-    :grandparent(elder) => "is a grandchild of {reunion.person(elder).full_name()}"
+    :grandparent(name) => "is a grandchild of {name}"
     :name(name) => "is called {name}"
     :seat(seat) => "sits in seat {(seat + 1).with_commas()}"
   }

@@ -1,10 +1,11 @@
+import ./family { Parents, Person }
 import ./sample { named, sample_family }
 
 // Everyone in the sample family looks alike.
 fn said(target: Str, details: [Clue]) -> List<Text> {
   family = sample_family()
   reunion = Reunion(family, named(family, "Zoe"))
-  describe(reunion, named(family, target), details).map(clue => words(reunion, clue))
+  describe(reunion, named(family, target), details).map(clue => words(clue))
 }
 
 const cousin = Clue.relation("first cousin once removed")
@@ -27,6 +28,27 @@ test "the seat tells two guests apart when nothing else does" {
 test "grandchildren are found through sons and daughters" {
   family = sample_family()
   reunion = Reunion(family, 0)
-  names = suspects(reunion, [:grandparent(named(family, "Otto"))]).map(id => family.people[id].name)
+  names = suspects(reunion, [:grandparent(family.people[1].full_name())])
+    .map(id => family.people[id].name)
   expect names == ["Kit", "Nell", "Tess", "Wren"]
+}
+
+test "a grandparent's name doesn't settle it if a namesake has grandchildren too" {
+  var family = sample_family()
+  other_ivy = family.add(Person { name: "Ivy", sex: :female })
+  son = family.add(Person {
+    name: "Ned",
+    sex: :male,
+    parents: Parents { mother: other_ivy, father: named(family, "Hal") },
+  })
+
+  _ = family.add(Person {
+    name: "Una",
+    sex: :female,
+    parents: Parents { mother: named(family, "Zoe"), father: son },
+  })
+
+  ivy = Clue.grandparent(family.people[other_ivy].full_name())
+  expect describe(Reunion(family, 0), named(family, "Eve"), [ivy, :name("Eve")])
+    == [ivy, :name("Eve")]
 }

@@ -23,6 +23,7 @@ pub data Errand { dish: Dish, target: Id, clues: List<Clue> }
 
 // Errands are numbered from 0, and a reunion always has the same ones.
 pub fn errand(reunion: Reunion, number: Size) -> Errand {
+  claim result.target < reunion.size()
   claim every guest in 0..reunion.size() {
     fits_all(reunion, guest, result.clues) == (guest == result.target)
   }
@@ -66,7 +67,10 @@ fn nearest_few(reunion: Reunion, guests: [Id]) -> List<Id> {
 fn details(reunion: Reunion, target: Id, edit rng: Rng) -> List<Clue> {
   var found = clues.appearance(reunion, target)
   rng.shuffle(edit found)
-  if grandparent(reunion, target) is some(elder) { found.insert(2, :grandparent(elder)) }
+  if grandparent(reunion, target) is some(elder) {
+    found.insert(2, :grandparent(reunion.person(elder).full_name()))
+  }
+
   [Clue.relation(reunion.relations[target][0])] + found + [Clue.name(reunion.person(target).name)]
 }
 

@@ -86,7 +86,7 @@ pub fn refusal(reunion: Reunion, guest: Id, errand: Errand) -> Text {
     else panic("only the target fits every clue")
   match missed {
     :relation(term) => "I'm your {reunion.term(reunion.player, guest)}, and that's for your {term}."
-    else => "Close, but that's for someone who {clues.words(reunion, missed)}."
+    else => "Close, but that's for someone who {clues.words(missed)}."
   }
 }
 

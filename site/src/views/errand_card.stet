@@ -61,7 +61,7 @@ view Details() {
     <ol>
       for i in 1..@list.size {
         <li>
-          "{clues.words(party.reunion, @list[i])} "
+          "{clues.words(@list[i])} "
           <span data-tip="How many guests still fit">
             "{clues.suspects(party.reunion, @list[..i + 1]).size} left"
           </span>
