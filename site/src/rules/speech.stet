@@ -45,15 +45,17 @@ pub fn explanation(reunion: Reunion, tie: Tie) -> Text {
   }
 }
 
-// The guest's relationships by blood, apart from the closest tie. One term can come up twice.
-pub fn other_relations(reunion: Reunion, guest: Id) -> List<Text> {
-  all = kinship.relationships(reunion.family, reunion.player, guest)
-  found = all[1..].filter(tie => tie.marriages() == 0).map(tie => terms.term(reunion.family, tie))
-  closest = terms.term(reunion.family, all[0])
-  List.filled_by(found.size, i => {
-    is_repeat = found[i] == closest or found[..i].has(found[i])
-    if is_repeat { "{found[i]} by another line" } else { found[i] }
-  })
+// What else a guest is to the player, besides the closest. One term can come up more than once.
+pub fn other_relations(reunion: Reunion, guest: Id) -> Text? {
+  all = reunion.relations[guest]
+  if all.size == 1 { return none }
+
+  var phrases = List<Text>()
+  for i in 1..all.size {
+    phrases.push(if all[..i].has(all[i]) { "{all[i]} by another line" } else { all[i] })
+  }
+
+  "Also your {phrases.join(", and your ")}"
 }
 
 // The earliest ancestor from whom a guest's nose has come down without a break.

@@ -24,8 +24,9 @@ test "a guest names the closest tie, and the others are listed apart" {
   party = seen_by("Nell")
   pip = named(party.family, "Pip")
   expect greeting(party, pip).ends_with(" I'm your great-nephew.")
-  expect other_relations(party, pip) == ["first cousin twice removed"]
-  expect other_relations(party, named(party.family, "Tess")).is_empty()
+  expect other_relations(party, pip) == "Also your first cousin twice removed"
+  expect other_relations(party, named(party.family, "Tess")) is none
+  expect other_relations(party, named(party.family, "Max")) == "Also your first cousin once removed"
 }
 
 test "a nose is traced back only as far as it goes without a break" {

@@ -42,8 +42,8 @@ view Guest(tie: Tie) {
         </small>
       </h2>
       <p class="relation">"Your {party.reunion.term(party.reunion.player, @id)}"</p>
-      if not @others.is_empty() {
-        <p class="also">"Also your {@others.join(", and your ")}"</p>
+      if @others is some(others) {
+        <p class="also">{others}</p>
       }
       <p class="said">
         <span class="reply">"“{@reply.words}”"</span>

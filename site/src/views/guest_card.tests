@@ -49,3 +49,12 @@ test "a drag that begins on a guest doesn't greet them, and her own chair ends t
   tab.click("Your chair")
   expect tab.count(css(".relation")) == 0 and tab.count(css(".welcome")) == 1
 }
+
+test "a guest who's related in three ways gives the closest, and then the others" {
+  tab = open_tab("/")
+  tab.type("Find a guest", "Amir Nowak")
+  tab.press("enter")
+  expect tab.texts(css(".relation")) == ["Your fifth cousin"]
+  expect tab.texts(css(".also"))
+    == ["Also your fifth cousin by another line, and your fifth cousin's husband"]
+}
