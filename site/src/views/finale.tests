@@ -36,3 +36,24 @@ test "another family starts at its own first errand, and Back returns to this on
   tab.back()
   expect tab.is_visible("Errand 9") and tab.is_visible("Liam Mensah")
 }
+
+test "the whole meal can be served by asking the way" {
+  set_time_limit(5m)
+  tab = open_tab("/")
+  tab.set_frame_rate(1)
+  tab.click("Rory Honey")
+  for number in 1..=8 {
+    expect tab.is_visible("Errand {number} of 8")
+    tab.click("Ask the way")
+    while tab.count(css(".said button")) == 1 {
+      tab.click(css(".said button"))
+      tab.click("Ask the way")
+    }
+
+    tab.click(css(".choices .primary"))
+    expect tab.is_visible("Delivered!")
+    tab.click(if number < 8 { "Next errand" } else { "Stand for the toast" })
+  }
+
+  expect tab.is_visible("A toast to Jade!")
+}

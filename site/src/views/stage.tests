@@ -50,3 +50,25 @@ test "quick presses of Zoom out add up, and far off the faces become a crowd" {
   wait(2s)
   expect tab.count(css(".place")) == 0 and tab.count(css(".stretch")) > 0
 }
+
+test "a pinch zooms out, and lifting the fingers greets nobody" {
+  tab = open()
+  tab.finger_down(css(picture), 400.0, 180.0, finger: 1)
+  tab.finger_down(css(picture), 800.0, 180.0, finger: 2)
+  tab.finger_move(css(picture), 500.0, 180.0, finger: 1)
+  tab.finger_move(css(picture), 700.0, 180.0, finger: 2)
+  wait(500ms)
+  tab.finger_up(finger: 1)
+  tab.finger_up(finger: 2)
+  expect tab.count(css(".place")) == 25 and tab.count(css(".tree")) == 1
+  expect tab.count(css(".relation")) == 0
+}
+
+test "the wheel zooms, and turned sideways it pans" {
+  tab = open()
+  start = first_seat(tab)
+  tab.scroll_by(css(picture), 300.0, 0.0)
+  expect first_seat(tab) == start + 3 and tab.count(css(".place")) == 13
+  tab.scroll_by(css(picture), 0.0, 300.0)
+  expect tab.count(css(".place")) > 14
+}

@@ -48,3 +48,30 @@ test "the hair lens has a red branch for each redhead who sits with their own pa
   expect tab.texts(css(".legend .hair-2")) == ["red"]
   expect branch_count(tab, "hair-2") == redheads
 }
+
+test "a face on the tree hangs above its own seat, and a parent's hangs higher" {
+  tab = open_tab("/")
+  tab.resize(1400, 840)
+  tab.click("Zoom out")
+  wait(1s)
+
+  var lowest = 0.0
+  for name in ["Esme Honey", "Umar Mensah", "Kai Mensah"] {
+    face = tab.bounding_box(css(`.relative[data-tip^="` + name + `,"] .ring`))
+    plate = tab.bounding_box(css(`.place[aria-label="` + name + `"] .plate`))
+    expect (face.x + face.width / 2.0).is_near(plate.x + plate.width / 2.0, 1.0)
+    expect lowest < face.y and face.y + face.height < plate.y
+    lowest = face.y + face.height
+  }
+}
+
+// A curve starts between two parents' seats and ends at a child's. Seats count from 0 here.
+test "the route from Jade to her aunt Esme goes through their parents' branches" {
+  tab = open_tab("/")
+  tab.resize(1400, 840)
+  tab.click("Zoom out")
+  wait(1s)
+  tab.click("Esme Honey")
+  expect tab.attribute(css(".route"), "d")
+    == "M2123 5c0 .7 -1.5 .3 -1.5 1M2131 4c0 .7 -8.5 .3 -8.5 1M2131 4c0 .7 -19.5 .3 -19.5 1"
+}

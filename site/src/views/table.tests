@@ -1,0 +1,38 @@
+import test_tabs { css, open_tab, wait }
+import ../rules/reunion { generate }
+
+with test_tabs
+
+// Errands are solved by eye, so each detail that one can give has to be drawn from the records.
+test "each guest is drawn with their own hair, clothes, glasses and nose" {
+  party = generate(1)
+  first_seat = each(980, 2180)
+  tab = open_tab("/")
+  tab.type("Seat along the table", "{first_seat + 5}")
+
+  var outlines = Map<Text, Text>()
+  for seat in first_seat..first_seat + 9 {
+    person = party.person(party.seating.guest_at[seat])
+    place = `.place[aria-label="` + person.full_name() + `"]`
+    hair = if person.generation == 4 { "white" } else { person.looks.hair_color.name }
+    expect tab.count(css("{place} .bust.hair-{hair}.outfit-{person.style.outfit.name}")) == 1
+    expect (tab.count(css("{place} .glasses")) == 1) == person.style.has_glasses
+    expect (tab.count(css("{place} .gilt")) == 1) == (person.generation < 4)
+
+    // Each kind of nose has one outline, which no other kind has.
+    outline = tab.attribute(css("{place} .nose"), "d") else panic("no nose")
+    expect outlines.get_or_insert(person.looks.nose.name, outline) == outline
+  }
+
+  expect outlines.size > 1 and Set.of(outlines.values()).size == outlines.size
+}
+
+test "the dish passes from the player's tray to the guest's plate" {
+  tab = open_tab("/")
+  expect tab.count(css(".walker .dish")) == 1 and tab.count(css(".place .dish")) == 0
+  tab.click("Liam Mensah")
+  tab.click("Hand over the bread")
+  wait(1s)
+  expect tab.count(css(".walker .dish")) == 0
+  expect tab.count(css(`.place[aria-label="Liam Mensah"] .dish`)) == 1
+}
