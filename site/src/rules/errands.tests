@@ -1,3 +1,4 @@
+import ./family { Person }
 import ./reunion { generate }
 
 test "an errand begins with the closest relation, and each detail narrows it, down to one guest" {
@@ -18,4 +19,54 @@ test "the gravy goes to a second cousin once removed" {
   party = generate(each(1..=4))
   gravy = errand(party, 1)
   expect gravy.dish == :gravy and gravy.clues[0] == :relation("second cousin once removed")
+}
+
+fn parents_of(party: Reunion, person: Person) -> List<Person> {
+  parents = person.parents else return []
+  [party.person(parents.mother), party.person(parents.father)]
+}
+
+// A plain model, which doesn't use clues.stet: every true thing that an errand could say of a
+// guest.
+fn truths(party: Reunion, id: Id) -> List<Text> {
+  person = party.person(id)
+  noun = match (person.sex, person.generation) {
+    (:female, 7) => "girl"
+    (:male, 7) => "boy"
+    (:female, _) => "woman"
+    (:male, _) => "man"
+  }
+
+  grandparents = parents_of(party, person).flat_map(parent => parents_of(party, parent))
+  details: List<Text> = [
+    "is a {noun}",
+    "has {if person.generation == 4 { "white" } else { person.looks.hair_color.name }} hair",
+    "has {person.looks.hair_texture.name} hair",
+    "has a {person.looks.nose.words} nose",
+    "is wearing {person.style.outfit.name}",
+    if person.style.has_glasses { "wears glasses" } else { "has no glasses" },
+    "is called {person.name}",
+    "sits in seat {(party.seat(id) + 1).with_commas()}",
+  ]
+
+  details
+    + party.relations[id].map(term => "is your {term}")
+    + grandparents.map(elder => "is a grandchild of {elder.full_name()}")
+}
+
+// In family 19, some guests have the same full name.
+test "the words of an errand are true of its target, and of nobody else" {
+  party = generate(each(1, 19))
+  all_truths = party.family.ids().map(id => truths(party, id))
+  for number in 0..60 {
+    job = errand(party, number)
+    var fitting = party.family.ids()
+    for i, clue in job.clues {
+      said = clues.words(clue)
+      fitting.retain(id => all_truths[id].has(said))
+      expect fitting == clues.suspects(party, job.clues[..i + 1])
+    }
+
+    expect fitting == [job.target]
+  }
 }

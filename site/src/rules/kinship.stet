@@ -107,6 +107,10 @@ pub fn closest(family: Family, from: Id, to: Id) -> Tie? {
       result is some(best)
         and best.steps() <= tie.steps()
         and (best.steps() < tie.steps() or best.marriages() <= tie.marriages())
+        and (best.steps() < tie.steps()
+          or best.marriages() < tie.marriages()
+          or not best.is_half(family)
+          or tie.is_half(family))
     }
   }
 

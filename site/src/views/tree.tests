@@ -1,5 +1,7 @@
 import test_tabs { BrowserTab, css, open_tab, wait }
-import ../rules/reunion { generate }
+import ../rules/family { Family }
+import ../rules/kinship
+import ../rules/reunion { Reunion, generate }
 
 with test_tabs
 
@@ -34,19 +36,37 @@ test "the founders are at the top of the whole tree" {
   expect whole_tree().texts(css(".relative text"))[..2] == [people[0].name, people[1].name]
 }
 
-test "the hair lens has a red branch for each redhead who sits with their own parents' branch" {
-  family = generate(1).family
-  redheads = family.ids().count(id => {
-    person = family.people[id]
+// Those who have a colored branch, which is everyone born into the family who hasn't moved away.
+fn with_branches(family: Family) -> List<Id> {
+  family.ids().filter(id => {
     has_moved =
       family.spouses[id].any(spouse => spouse < id and family.people[spouse].parents is not none)
-    person.parents is not none and person.looks.hair_color == :red and not has_moved
+    family.people[id].parents is not none and not has_moved
   })
+}
 
+test "each lens has a branch of the right color for everyone that its legend describes" {
+  party = generate(1)
+  kin = with_branches(party.family)
   tab = whole_tree()
+
+  // These are her father and her sister Jill, herself, and Jill's three children.
+  expect tab.texts(css(".legend .kinship-0")) == ["parent"] and branch_count(tab, "kinship-0") == 6
+  expect tab.texts(css(".legend .kinship-5")) == ["4× great"]
+  expect branch_count(tab, "kinship-5") == kin.count(id => nearest_shared(party, id) == 6)
+
   tab.click("Hair")
   expect tab.texts(css(".legend .hair-2")) == ["red"]
-  expect branch_count(tab, "hair-2") == redheads
+  expect branch_count(tab, "hair-2") == kin.count(id => party.person(id).looks.hair_color == :red)
+
+  tab.click("Noses")
+  expect tab.texts(css(".legend .noses-2")) == ["Roman"]
+  expect branch_count(tab, "noses-2") == kin.count(id => party.person(id).looks.nose == :roman)
+}
+
+fn nearest_shared(party: Reunion, guest: Id) -> Int? {
+  by_blood = kinship.ties(party.family, party.player, guest).filter(tie => tie.marriages() == 0)
+  by_blood.map(tie => Int(tie.up.size) - 1).min()
 }
 
 test "a face on the tree hangs above its own seat, and a parent's hangs higher" {
