@@ -70,3 +70,16 @@ test "the words of an errand are true of its target, and of nobody else" {
     expect fitting == [job.target]
   }
 }
+
+test "each detail of a guest's looks fits just those of whom its words are true" {
+  party = generate(1)
+  all_truths = party.family.ids().map(id => truths(party, id))
+  for guest in 0..party.size() by 97 {
+    for clue in clues.appearance(party, guest) {
+      said = clues.words(clue)
+      expect all_truths[guest].has(said)
+      expect clues.suspects(party, [clue])
+        == party.family.ids().filter(id => all_truths[id].has(said))
+    }
+  }
+}

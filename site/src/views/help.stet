@@ -15,6 +15,8 @@ pub view Help() {
           "Each errand describes just one guest. Greeting guests, searching and looking at the tree "
           "are free. Each wrong guest costs a star, and so does every second time you ask the way."
         </p>
+        <h3>"Getting about"</h3>
+        <p>"Drag, scroll or pinch the picture. From far off, tap it to go closer."</p>
         <h3>"What's a second cousin once removed?"</h3>
         <p>
           <b>"First"</b> " cousins share grandparents, " <b>"second"</b> " cousins share "

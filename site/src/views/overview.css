@@ -3,9 +3,9 @@
 
 .strip { position: relative; flex: 1; height: 14px }
 .strip:has(:focus-visible) { outline: 2px solid var(--wine); outline-offset: 6px }
-svg { display: block; width: 100%; height: 100%; border-radius: 3px }
+svg { display: block; width: 100%; height: 100%; overflow: visible }
 .band { stroke: var(--branch); stroke-width: 10; opacity: 0.7; shape-rendering: crispEdges }
-.ticks { stroke: var(--ink); stroke-width: 1.5; vector-effect: non-scaling-stroke }
+.ticks { stroke: var(--ink); stroke-width: 2; vector-effect: non-scaling-stroke }
 
 .window, .pin { position: absolute; translate: -50% }
 .window { inset-block: -5px; min-width: 14px; border: 2px solid var(--ink); border-radius: 5px }

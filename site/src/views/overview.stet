@@ -81,5 +81,5 @@ fn bands(shade: Int) -> Text {
 }
 
 fn ticks(guests: [Id]) -> Text {
-  guests.map(id => "M{chart.position(party.reunion, id)} 0v10").join("")
+  guests.map(id => "M{chart.position(party.reunion, id)} -1v-5").join("")
 }
