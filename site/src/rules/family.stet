@@ -118,8 +118,6 @@ pub fn Family.lines_from(self, id: Id) -> List<Line> {
     if is_line(self, line) and line[0] == id and line.size > 1 { lines.has(line) }
   } by {
     prove is_line(self, line[1..])
-    prove above.has(line[1..])
-    prove line == [id] + line[1..]
   }
 
   lines
