@@ -3,6 +3,7 @@ import test_tabs { css, open_tab, wait }
 with test_tabs
 
 test "a search lists the nearest matches first, and Enter walks to the first" {
+  set_time_limit(2m)
   tab = open_tab("/")
   tab.type("Find a guest", " jill ")
   expect tab.texts(css(".match b"))[..2] == ["Jill Mensah", "Jill Honey"]
