@@ -82,3 +82,26 @@ test "no clicks or typing make the page panic" {
   tab.set_frame_rate(4)
   tab.run_random_steps(60)
 }
+
+test "a link leads to its own family, and one that's out of range to the first" {
+  (number, player) = each(
+    ("0", "Elena Moss"),
+    ("999999", "Cleo Vega"),
+    ("1000000", "Jade Honey"),
+    ("-1", "Jade Honey"),
+  )
+  expect open_tab("/?family={number}").is_visible("You're {player}, and everyone here is family.")
+}
+
+test "a link and a save lead back to the same errand, after the toast too" {
+  tab = open_tab("/?family=42")
+  expect tab.is_visible("You're Paula Dubois, and everyone here is family.")
+  tab.store(:local, "meals", `{"by_seed":[[42,{"errand":8,"earned":[3,2,3,3,1,3,2,3]}]]}`)
+  tab.reload()
+  expect tab.texts(css(".errand h2"))
+    == ["Take the bread to your third cousin twice removed's former wife"]
+  tab.type("Find a guest", "Flora Drake")
+  tab.press("enter")
+  tab.click("Hand over the bread")
+  expect tab.is_visible("Delivered!")
+}
