@@ -1,6 +1,7 @@
 // The page. rules/ has what can be proved, state/ has the vars, and views/ draws them.
 import icons { Icon }
 import widgets/tooltips
+import ./rules/progress { Progress }
 import ./state/commands
 import ./state/meal
 import ./state/party
@@ -11,6 +12,9 @@ import ./views/guest_search { GuestSearch }
 import ./views/help { Help }
 import ./views/overview { Overview }
 import ./views/stage { Stage }
+
+// No other button, key or timer can complete an errand.
+claim never uses Progress.offer except [meal.hand_over]
 
 view Page() {
   <main class="reunion light" key={party.seed} on.keydown={commands.hear(event)}>

@@ -92,3 +92,62 @@ test "a save that skips ahead, or a family that isn't a number, starts afresh" {
   tab.visit("/?family=nonsense")
   expect tab.is_visible("Errand 1 of 8") and tab.is_visible("Liam Mensah")
 }
+
+fn saved(tab: BrowserTab) -> Text { tab.stored(:local, "meals") else "" }
+
+test "no number of questions or wrong guests delivers the dish, and the target still can" {
+  tab = open()
+  for _ in 0..10 {
+    for key in ["right", "a", "g"] { tab.press(key) }
+    expect tab.is_visible("Take the bread to your first cousin")
+  }
+
+  tab.type("Find a guest", "Liam Mensah")
+  tab.press("enter")
+  tab.click("Ask the way")
+  expect not tab.is_visible("Delivered!")
+  tab.click("Hand over the bread")
+  expect tab.is_visible("Delivered!") and stars(tab) == "1 of 3 stars"
+}
+
+test "a first cousin who doesn't fit the details can't take the bread" {
+  tab = open()
+  tab.click("Umar Mensah")
+  tab.click("Hand over the bread")
+  expect reply(tab) == "“Close, but that's for someone who is wearing blue.”"
+  expect tab.is_visible("Take the bread to your first cousin") and stars(tab) == "2 of 3 stars"
+}
+
+test "two tabs share one score, and the dish earns its stars once" {
+  (tab, other) = (open(), open())
+  tab.click("Rory Honey")
+  other.click("Xavi Kovac")
+  tab.click("Ask the way")
+  other.click("Ask the way")
+  tab.click("Liam Mensah")
+  other.click("Liam Mensah")
+  tab.click("Hand over the bread")
+  other.press("g")
+  other.click("Next errand")
+  expect tab.is_visible("Errand 2 of 8")
+  expect saved(tab) == `{"by_seed":[[1,{"errand":1,"earned":[2],"asked":[],"refused":[]}]]}`
+}
+
+test "a tab that has fallen behind can't complete a later errand with an earlier one's guest" {
+  tab = open()
+  tab.click("Liam Mensah")
+  later = `{"by_seed":[[1,{"errand":1,"earned":[2],"asked":[],"refused":[]}]]}`
+  tab.store(:local, "meals", later, is_heard: false)
+  tab.click(each("Hand over the bread", "Ask the way"))
+  expect saved(tab) == later and tab.is_visible("Errand 2 of 8")
+}
+
+test "going on to a late errand keeps every star, in this family and in others" {
+  tab = open()
+  other_family = `[2,{"errand":1,"earned":[1],"asked":[5],"refused":[6]}]`
+  earned = `"earned":[1,2,3,1,2,3,1,2,3,1,2,1]`
+  tab.store(:local, "meals", `{"by_seed":[` + other_family + `,[1,{"errand":11,` + earned + `}]]}`)
+  tab.click("Next errand")
+  expect saved(tab)
+    == `{"by_seed":[` + other_family + `,[1,{"errand":12,` + earned + `,"asked":[],"refused":[]}]]}`
+}
