@@ -24,8 +24,26 @@ const fewest_steps_to_marry = 8
 data Couple { kin: Id, spouse: Id }
 
 type History { family: Family, rng: Rng, taken_names: Set<Text> = Set() }
+  claim looks_are_inherited(@family)
+
+// Every child has the nose, the hair color and the hair texture of one recorded parent or the
+// other.
+pub spec fn looks_are_inherited(family: Family) -> Bool {
+  every child in family.people { takes_after(family.people, child.parents, child.looks) }
+}
+
+spec fn takes_after(people: [Person], parents: Parents?, child: looks.Looks) -> Bool {
+  recorded = parents else return true
+  if recorded.mother >= people.size or recorded.father >= people.size { return false }
+  (mother, father) = (people[recorded.mother].looks, people[recorded.father].looks)
+  (child.nose == mother.nose or child.nose == father.nose)
+    and (child.hair_color == mother.hair_color or child.hair_color == father.hair_color)
+    and (child.hair_texture == mother.hair_texture or child.hair_texture == father.hair_texture)
+}
 
 pub fn generate(seed: Int) -> Family {
+  claim looks_are_inherited(result)
+
   var history = History { family: Family(), rng: random.new(seed) }
   founder = history.add_newcomer(:female, 0)
   var children = history.raise_children([history.marry_newcomer(founder, :male)], births[0])
@@ -121,6 +139,8 @@ fn History.add(
   parents: Parents?,
   face: looks.Looks,
 ) -> Id {
+  proved require takes_after(@family.people, parents, face)
+
   name = names.christen(sex, generation, surname, edit @taken_names, edit @rng)
   style = looks.any_style(sex == :male and age_of(generation) != :child, edit @rng)
   @family.add(Person { name, surname, sex, parents, generation, looks: face, style })

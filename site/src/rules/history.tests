@@ -6,6 +6,11 @@ test "there are eight generations, and thousands of people" {
   expect Set.of(family.people.map(person => person.full_name())).size == family.size()
 }
 
+fn degrees(person: Person) -> List<Int> {
+  face = person.looks
+  [face.skin, face.face_width, face.chin, face.eye_gap, face.ears, face.nose_size]
+}
+
 test "each child is born to a married couple, and takes after them" {
   seed = each(1, 2, 3)
   family = generate(seed)
@@ -17,6 +22,11 @@ test "each child is born to a married couple, and takes after them" {
     expect mother.generation == child.generation - 1 and father.generation == child.generation - 1
     expect [mother.looks.nose, father.looks.nose].has(child.looks.nose)
     expect [mother.looks.hair_color, father.looks.hair_color].has(child.looks.hair_color)
+    expect [mother.looks.hair_texture, father.looks.hair_texture].has(child.looks.hair_texture)
+    expect [mother.looks.has_freckles, father.looks.has_freckles].has(child.looks.has_freckles)
+    for i, degree in degrees(child) {
+      expect (degree * 2 - degrees(mother)[i] - degrees(father)[i]).abs() <= 17
+    }
   }
 }
 

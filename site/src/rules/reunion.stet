@@ -17,6 +17,8 @@ pub type Reunion {
   claim @seating.seat_of.size == @family.size() and @relations.size == @family.size()
 
 pub fn generate(seed: Int) -> Reunion {
+  claim history.looks_are_inherited(result.family) and result.seed == seed
+
   family = history.generate(seed)
   Reunion(family, choose_player(family, seed), seed: seed)
 }
