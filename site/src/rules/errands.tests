@@ -1,4 +1,5 @@
 import ./family { Person }
+import ./relatives { Relation, relatives_of }
 import ./reunion { generate }
 
 test "an errand begins with the closest relation, and each detail narrows it, down to one guest" {
@@ -26,9 +27,14 @@ fn parents_of(party: Reunion, person: Person) -> List<Person> {
   [party.person(parents.mother), party.person(parents.father)]
 }
 
-// A plain model, which doesn't use clues.stet: every true thing that an errand could say of a
-// guest.
-fn truths(party: Reunion, id: Id) -> List<Text> {
+// A plain model, which uses neither clues.stet nor the reunion's own list of relations: for each
+// guest, every true thing that an errand could say of them.
+fn truths_of_everyone(party: Reunion) -> List<List<Text>> {
+  relations = relatives_of(party.family, party.player)
+  party.family.ids().map(id => truths(party, id, relations[id]))
+}
+
+fn truths(party: Reunion, id: Id, relations: [Relation]) -> List<Text> {
   person = party.person(id)
   noun = match (person.sex, person.generation) {
     (:female, 7) => "girl"
@@ -50,14 +56,14 @@ fn truths(party: Reunion, id: Id) -> List<Text> {
   ]
 
   details
-    + party.relations[id].map(term => "is your {term}")
+    + relations.map(relation => "is your {relation.words}")
     + grandparents.map(elder => "is a grandchild of {elder.full_name()}")
 }
 
-// In family 19, some guests have the same full name.
+// In family 19, some guests have the same full name. In 22 and 74, some are related in many ways.
 test "the words of an errand are true of its target, and of nobody else" {
-  party = generate(each(1, 19))
-  all_truths = party.family.ids().map(id => truths(party, id))
+  party = generate(each(1, 19, 22, 74))
+  all_truths = truths_of_everyone(party)
   for number in 0..60 {
     job = errand(party, number)
     var fitting = party.family.ids()
@@ -73,7 +79,7 @@ test "the words of an errand are true of its target, and of nobody else" {
 
 test "each detail of a guest's looks fits just those of whom its words are true" {
   party = generate(1)
-  all_truths = party.family.ids().map(id => truths(party, id))
+  all_truths = truths_of_everyone(party)
   for guest in 0..party.size() by 97 {
     for clue in clues.appearance(party, guest) {
       said = clues.words(clue)

@@ -1,3 +1,4 @@
+import ./relatives { Relation, closest_words, relatives_of }
 import ./sample { named, sample_family }
 
 test "a guest who is related twice over has both relations" {
@@ -62,4 +63,69 @@ test "the player is a single woman who sits far from both ends" {
   expect reunion.person(reunion.player).sex == :female
   expect reunion.family.spouses[reunion.player].is_empty()
   expect 200 < reunion.seat(reunion.player) < reunion.size() - 200
+}
+
+// They have to be the same relations, in order of closeness.
+fn expect_same(given: [Text], model: [Relation]) {
+  expect given.sorted() == model.map(it => it.words).sorted()
+  for i, words in given {
+    expect model.any(it => it.words == words and it.rank() == model[i].rank())
+  }
+}
+
+test "in the small family, everyone is to everyone just what the model says" {
+  family = sample_family()
+  for from in 0..family.size() {
+    reunion = Reunion(family, from)
+    for to, model in relatives_of(family, from) {
+      expect_same(reunion.relations[to], model)
+      expect closest_words(model).has(reunion.term(from, to))
+    }
+  }
+}
+
+test "each guest is to the player all that the model says, and nothing else" {
+  set_time_limit(120s)
+  reunion = generate(each(0, 1, 22, 42, 74, 76, 999_999))
+  for guest, model in relatives_of(reunion.family, reunion.player) {
+    expect_same(reunion.relations[guest], model)
+  }
+}
+
+// A founder, and the last person to be recorded of each unusual kind.
+fn unusual_people(family: Family) -> List<Id> {
+  (people, spouses) = (family.people, family.spouses)
+  ids = family.ids()
+  cousins = ids.filter(id => {
+    people[id].parents is not none and spouses[id].any(it => people[it].parents is not none)
+  })
+
+  found = [
+    cousins.last(),
+    ids.last_where(id => people[id].parents is some(parents) and cousins.has(parents.mother)),
+    ids.last_where(id => spouses[id].size == 2),
+    ids.last_where(id => spouses[id].any(it => spouses[it].last() != id)),
+    ids.last_where(id => spouses[id].any(it => spouses[it].size == 2 and spouses[it][1] == id)),
+    ids.last_where(id => spouses[id].any(it => people[it].sex == people[id].sex)),
+  ]
+
+  [Id(1)] + found.map(id => id else panic("this family has nobody of that kind"))
+}
+
+test "in a whole family, people who married oddly are to everyone just what the model says" {
+  set_time_limit(120s)
+  family = history.generate(each(1, 22, 76))
+  for from in unusual_people(family) {
+    reunion = Reunion(family, from)
+    for to, model in relatives_of(family, from) {
+      expect_same(reunion.relations[to], model)
+      expect closest_words(model).has(reunion.term(from, to))
+    }
+  }
+}
+
+// Most families have neither, so the tests above would pass without trying them.
+test "family 22 has a guest who's related in twelve ways, and family 76 distant half cousins" {
+  expect generate(22).relations.any(relations => relations.size == 12)
+  expect generate(76).relations.any(relations => relations.has("half-fourth cousin once removed"))
 }

@@ -1,4 +1,5 @@
 import ./kinship { closest }
+import ./relatives { charted }
 import ./sample { named, sample_family }
 
 // What `to` is to `from`.
@@ -54,3 +55,15 @@ expect blood_term(7, 7, false, :male) == "sixth cousin"
 expect blood_term(7, 2, false, :male) == "first cousin five times removed"
 expect blood_term(4, 1, true, :female) == "half-great-great-aunt"
 expect blood_term(7, 0, false, :male) == "great-great-great-great-great-grandfather"
+
+test "every blood relative in eight generations has the name that's on the chart" {
+  for sex in Sex.all {
+    for up in 0..8 {
+      for down in 0..8 {
+        word = charted(up, down, sex)
+        expect blood_term(up, down, false, sex) == word
+        if up > 0 and down > 0 { expect blood_term(up, down, true, sex) == "half-{word}" }
+      }
+    }
+  }
+}
