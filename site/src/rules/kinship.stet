@@ -20,14 +20,28 @@ spec fn starts_from(family: Family, id: Id, line: [Id]) -> Bool {
 }
 
 pub fn Tie.marriages(self) -> Int {
+  claim result == [@up[0] != @from, @down[0] != @to].count(is_spouse => is_spouse)
+
   (if @up[0] == @from { 0 } else { 1 }) + (if @down[0] == @to { 0 } else { 1 })
 }
 
 // Going to a parent, a child or a spouse is one step.
-pub fn Tie.steps(self) -> Int { @up.size - 1 + @down.size - 1 + @marriages() }
+pub fn Tie.steps(self) -> Int {
+  claim result == @path().size - 1
+
+  @up.size - 1 + @down.size - 1 + @marriages()
+}
 
 // Whether the two lines come down from different couples, who have only the ancestor in common.
 pub fn Tie.is_half(self, family: Family) -> Bool {
+  claim if is_tie(family, @from, @to, self) {
+    result
+      == (@up.size > 1
+        and @down.size > 1
+        and family.people[@up[@up.size - 2]].parents
+          != family.people[@down[@down.size - 2]].parents)
+  }
+
   if @up.size < 2 or @down.size < 2 { return false }
   one = family.people.get(@up[@up.size - 2]) else return false
   other = family.people.get(@down[@down.size - 2]) else return false
@@ -41,8 +55,20 @@ pub fn Tie.shared_ancestors(self, family: Family) -> List<Id> {
   [parents.mother, parents.father]
 }
 
+// However distant a tie is, nobody is called a full relative unless the two lines share both
+// parents.
+pub proof fn full_relatives_share_a_couple(family: Family, tie: Tie, parent: Id) {
+  require is_tie(family, tie.from, tie.to, tie) and tie.up.size > 1 and tie.down.size > 1
+  claim if not tie.is_half(family) {
+    family.is_parent(parent, tie.up[tie.up.size - 2])
+      == family.is_parent(parent, tie.down[tie.down.size - 2])
+  }
+}
+
 // Everyone on the way from one person to the other, including both.
 pub fn Tie.path(self) -> List<Id> {
+  claim if @up.last() == @down.last() { result.first() == @from and result.last() == @to }
+
   var path = @up + @down[..@down.size - 1].reversed()
   if @up[0] != @from { path.insert(0, @from) }
   if @down[0] != @to { path.push(@to) }
@@ -120,6 +146,9 @@ pub fn closest(family: Family, from: Id, to: Id) -> Tie? {
 // Sisters share their grandparents, but that doesn't make them cousins, and a father isn't also his
 // daughter's stepfather. Such ties take a detour.
 fn Tie.takes_detour(self, family: Family) -> Bool {
+  // Only a marriage or a repeated person can make one, so no distant cousin is passed over.
+  claim if result and @marriages() == 0 { has_repeats(@path()) }
+
   path = @path()
   Set.of(path).size < path.size
     or (@down.size == 1
@@ -132,18 +161,63 @@ fn Tie.takes_detour(self, family: Family) -> Bool {
       and family.is_parent(@from, @down[@down.size - 2]))
 }
 
-// Full relatives have a tie through each of a couple, and those two are one relationship.
-fn Tie.route(self) -> List<Id> {
-  var path = @path()
-  if @up.size > 1 and @down.size > 1 { _ = path.remove(@summit()) }
-  path
+spec fn has_repeats(ids: [Id]) -> Bool {
+  any later in 0..ids.size {
+    any earlier in 0..later { ids[earlier] == ids[later] }
+  }
+}
+
+// Full relatives have a tie through each of a couple, and those two are one relationship. So
+// are a marriage's two ties, which meet at one spouse or at the other.
+pub fn Tie.is_same_relationship(self, other: Tie) -> Bool {
+  self == other
+    or (@is_marriage() and other.is_marriage())
+    or (@up.size > 1
+      and @down.size > 1
+      and @up[..@up.size - 1] == other.up[..other.up.size - 1]
+      and @down[..@down.size - 1] == other.down[..other.down.size - 1])
+}
+
+fn Tie.is_marriage(self) -> Bool { @steps() == 1 and @marriages() == 1 }
+
+// A true tie that takes no detour.
+pub spec fn is_relationship(family: Family, from: Id, to: Id, tie: Tie) -> Bool {
+  is_tie(family, from, to, tie) and not tie.takes_detour(family)
 }
 
 // Returns each separate relationship between two people, with the closest first.
 pub fn relationships(family: Family, from: Id, to: Id) -> List<Tie> {
+  require from < family.size() and to < family.size()
+  claim every tie in result { is_relationship(family, from, to, tie) }
+  claim every tie: Tie {
+    if is_relationship(family, from, to, tie) {
+      any listed in result { listed.is_same_relationship(tie) }
+    }
+  }
+
+  claim every later in 0..result.size {
+    every earlier in 0..later {
+      not result[earlier].is_same_relationship(result[later])
+        and result[earlier].steps() <= result[later].steps()
+    }
+  }
+
+  sorted = ties(family, from, to).sorted_by(tie => remoteness(family, tie))
   var found = List<Tie>()
-  for tie in ties(family, from, to).sorted_by(tie => remoteness(family, tie)) {
-    if tie.takes_detour(family) or found.any(other => other.route() == tie.route()) { continue }
+  for at, tie in sorted {
+    invariant every done in sorted[..at] {
+      done.takes_detour(family) or any listed in found { listed.is_same_relationship(done) }
+    }
+
+    invariant every listed in found { sorted[..at].has(listed) and not listed.takes_detour(family) }
+    invariant every later in 0..found.size {
+      every earlier in 0..later {
+        not found[earlier].is_same_relationship(found[later])
+          and found[earlier].steps() <= found[later].steps()
+      }
+    }
+
+    if tie.takes_detour(family) or found.any(other => other.is_same_relationship(tie)) { continue }
     found.push(tie)
   }
 
