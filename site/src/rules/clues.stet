@@ -1,5 +1,6 @@
 // Describes a guest, one detail at a time, until the description fits nobody else.
 import ./family { Id, Sex }
+import ./kinship { Tie, is_relationship }
 import ./looks { HairColor, HairTexture, Nose, Outfit }
 import ./reunion { Reunion }
 import ./seating { Seat }
@@ -20,6 +21,13 @@ pub type Clue =
 // A guest fits a relation even if they also have a closer one, so no reading of an errand finds
 // a second guest.
 pub fn fits(reunion: Reunion, guest: Id, clue: Clue) -> Bool {
+  claim if clue is :relation(term) and guest < reunion.size() {
+    result == any tie: Tie {
+      is_relationship(reunion.family, reunion.player, guest, tie)
+        and terms.term(reunion.family, tie) == term
+    }
+  }
+
   person = reunion.family.people.get(guest) else return false
   match clue {
     :relation(term) => reunion.relations[guest].has(term)

@@ -2,7 +2,7 @@
 import random
 import ./family { Family, Id, Person }
 import ./history
-import ./kinship { Tie }
+import ./kinship { Tie, is_relationship, is_tie }
 import ./seating { Seat, Seating }
 import ./terms
 
@@ -15,6 +15,21 @@ pub type Reunion {
   pub readonly relations: List<List<Text>>,
 }
   claim @seating.seat_of.size == @family.size() and @relations.size == @family.size()
+  claim every guest, words in @relations {
+    names_every_relationship(@family, @player, guest, words)
+  }
+
+// The words name each relationship that the guest has to the player, and nothing else.
+pub spec fn names_every_relationship(family: Family, player: Id, guest: Id, words: [Text]) -> Bool {
+  (every tie: Tie {
+    if is_relationship(family, player, guest, tie) { words.has(terms.term(family, tie)) }
+  })
+    and every word in words {
+      any tie: Tie {
+        is_relationship(family, player, guest, tie) and terms.term(family, tie) == word
+      }
+    }
+}
 
 pub fn generate(seed: Int) -> Reunion {
   claim history.looks_are_inherited(result.family) and result.seed == seed
@@ -29,7 +44,20 @@ pub fn Reunion.new(take family: Family, player: Id, seed: Int = 0) -> Reunion {
 }
 
 fn relations_to(family: Family, player: Id, guest: Id) -> List<Text> {
-  kinship.relationships(family, player, guest).map(tie => terms.term(family, tie))
+  claim names_every_relationship(family, player, guest, result)
+
+  found = kinship.relationships(family, player, guest)
+  words = found.map(tie => terms.term(family, tie))
+  prove every tie: Tie {
+    if is_relationship(family, player, guest, tie) { words.has(terms.term(family, tie)) }
+  } by {
+    if found.find_where(listed => listed.is_same_relationship(tie)) is some(at) {
+      terms.one_relationship_has_one_term(family, found[at], tie)
+      prove words[at] == terms.term(family, tie)
+    }
+  }
+
+  words
 }
 
 // The player is a single young woman with a sibling and a first cousin. She comes from the middle
@@ -59,6 +87,11 @@ pub fn Reunion.seat(self, id: Id) -> Seat { @seating.seat_of[id] }
 pub fn Reunion.seats_from_player(self, id: Id) -> Int { (Int(@seat(id)) - @seat(@player)).abs() }
 
 pub fn Reunion.tie(self, from: Id, to: Id) -> Tie {
+  claim is_tie(@family, from, to, result)
+  claim every tie: Tie {
+    if is_tie(@family, from, to, tie) { result.steps() <= tie.steps() }
+  }
+
   kinship.closest(@family, from, to)
     else panic("every guest descends from the founders, or married someone who does")
 }

@@ -1,6 +1,6 @@
 // Puts a tie into English, as in "second cousin once removed" or "aunt's husband".
 import ./family { Family, Id, Sex }
-import ./kinship { Tie }
+import ./kinship { Tie, is_tie }
 
 // What the person at the end of a tie is to the one at its start.
 pub fn term(family: Family, tie: Tie) -> Text {
@@ -15,6 +15,13 @@ pub fn term(family: Family, tie: Tie) -> Text {
   )
   if end != tie.to { words.push(spouse_term(family, end, tie.to)) }
   words.join("'s ")
+}
+
+// It makes no difference which of a couple a tie goes through.
+pub proof fn one_relationship_has_one_term(family: Family, one: Tie, other: Tie) {
+  require is_tie(family, one.from, one.to, one) and is_tie(family, one.from, one.to, other)
+  require one.is_same_relationship(other)
+  claim term(family, one) == term(family, other)
 }
 
 // The two lines begin with the same person, so there's nothing but marriage in this tie.
