@@ -56,11 +56,21 @@ pub spec fn fits_all(reunion: Reunion, guest: Id, clues: [Clue]) -> Bool {
   every clue in clues { fits(reunion, guest, clue) }
 }
 
+// No detail is idle, and so none is added once there's just one guest left.
+pub spec fn each_rules_somebody_out(reunion: Reunion, clues: [Clue]) -> Bool {
+  every i in 0..clues.size {
+    any guest in 0..reunion.size() {
+      fits_all(reunion, guest, clues[..i]) and not fits(reunion, guest, clues[i])
+    }
+  }
+}
+
 // Takes each of the `details` in turn that's true of the target and rules somebody out. If they run
 // out too soon, the seat number settles it.
 pub fn describe(reunion: Reunion, target: Id, details: [Clue]) -> List<Clue> {
   require target < reunion.size()
   claim every guest in 0..reunion.size() { fits_all(reunion, guest, result) == (guest == target) }
+  claim each_rules_somebody_out(reunion, result)
 
   var clues = List<Clue>(), others = reunion.family.ids().filter(guest => guest != target)
   for clue in details {
@@ -68,6 +78,12 @@ pub fn describe(reunion: Reunion, target: Id, details: [Clue]) -> List<Clue> {
     invariant every guest in 0..reunion.size() {
       if guest != target and fits_all(reunion, guest, clues) { others.has(guest) }
     }
+
+    invariant every guest in others {
+      guest < reunion.size() and guest != target and fits_all(reunion, guest, clues)
+    }
+
+    invariant each_rules_somebody_out(reunion, clues)
 
     remaining = others.filter(guest => fits(reunion, guest, clue))
     if fits(reunion, target, clue) and remaining.size < others.size {

@@ -1,6 +1,6 @@
 // The errands of the meal. They begin close to home, and go on for as long as the player likes.
 import random { Rng }
-import ./clues { Clue, fits_all }
+import ./clues { Clue, each_rules_somebody_out, fits_all }
 import ./family { Id }
 import ./looks { pick }
 import ./reunion { Reunion }
@@ -23,7 +23,9 @@ pub data Errand { dish: Dish, target: Id, clues: List<Clue> }
 
 // Errands are numbered from 0, and a reunion always has the same ones.
 pub fn errand(reunion: Reunion, number: Size) -> Errand {
-  claim result.target < reunion.size()
+  // The player can't hand a dish to herself, so such an errand could never be finished.
+  claim result.target < reunion.size() and result.target != reunion.player
+  claim each_rules_somebody_out(reunion, result.clues)
   claim every guest in 0..reunion.size() {
     fits_all(reunion, guest, result.clues) == (guest == result.target)
   }
