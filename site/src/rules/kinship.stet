@@ -68,6 +68,8 @@ pub proof fn full_relatives_share_a_couple(family: Family, tie: Tie, parent: Id)
 // Everyone on the way from one person to the other, including both.
 pub fn Tie.path(self) -> List<Id> {
   claim if @up.last() == @down.last() { result.first() == @from and result.last() == @to }
+  claim every i, id in @up { result[i + 1 + @summit() - @up.size] == id }
+  claim every i in 1..@down.size { result[@summit() + i] == @down[@down.size - 1 - i] }
 
   var path = @up + @down[..@down.size - 1].reversed()
   if @up[0] != @from { path.insert(0, @from) }
@@ -78,6 +80,27 @@ pub fn Tie.path(self) -> List<Id> {
 // The shared ancestor's position in the path.
 pub fn Tie.summit(self) -> Size {
   if @up[0] == @from { @up.size - 1 } else { @up.size }
+}
+
+// From the shared ancestor on, or from the last person but one, what's left of a path is a tie too.
+pub proof fn rest_of_path_is_a_tie(family: Family, tie: Tie, at: Size) {
+  require is_tie(family, tie.from, tie.to, tie) and tie.path() returns _
+  require 1 <= at < tie.steps() and (at >= tie.summit() or at == tie.steps() - 1)
+  claim any rest: Tie {
+    is_tie(family, tie.path()[at], tie.to, rest) and rest.steps() == tie.steps() - at
+  }
+
+  here = tie.path()[at]
+  if at >= tie.summit() {
+    down = tie.down[..tie.down.size - (at - tie.summit())]
+    prove here == down[down.size - 1]
+    rest = Tie { from: here, up: [here], down, to: tie.to }
+    prove is_tie(family, here, tie.to, rest) and rest.steps() == tie.steps() - at
+  } else {
+    prove here == tie.up[tie.up.size - 2]
+    rest = Tie { from: here, up: [here, tie.to], down: [tie.to], to: tie.to }
+    prove is_tie(family, here, tie.to, rest) and rest.steps() == tie.steps() - at
+  }
 }
 
 fn lines_from_couple(family: Family, id: Id) -> List<Line> {
