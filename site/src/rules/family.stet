@@ -44,7 +44,9 @@ pub type Family { pub readonly people: List<Person>, pub readonly spouses: List<
   claim every id, person in @people { comes_after_parents(person, id) }
   claim @spouses.size == @people.size
   claim every id, spouses in @spouses {
-    every spouse in spouses { spouse < @people.size and spouse != id }
+    every spouse in spouses {
+      spouse < @people.size and spouse != id and @spouses[spouse].has(id)
+    }
   }
 
 fn comes_after_parents(person: Person, id: Id) -> Bool {

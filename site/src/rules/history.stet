@@ -1,7 +1,7 @@
 // Makes up eight generations of marriages and children. The same seed gives the same family.
 import random { Rng }
 import ./family { Family, Id, Parents, Person, Sex, age_of, generation_count }
-import ./kinship
+import ./kinship { is_born_in, is_one_family }
 import ./looks
 import ./names
 
@@ -24,7 +24,8 @@ const fewest_steps_to_marry = 8
 data Couple { kin: Id, spouse: Id }
 
 type History { family: Family, rng: Rng, taken_names: Set<Text> = Set() }
-  claim looks_are_inherited(@family)
+  claim looks_are_inherited(@family) and is_one_family(@family)
+  claim every method { @family.people.starts_with(old @family.people) }
 
 // Every child has the nose, the hair color and the hair texture of one recorded parent or the
 // other.
@@ -42,10 +43,10 @@ spec fn takes_after(people: [Person], parents: Parents?, child: looks.Looks) -> 
 }
 
 pub fn generate(seed: Int) -> Family {
-  claim looks_are_inherited(result)
+  claim looks_are_inherited(result) and is_one_family(result)
 
   var history = History { family: Family(), rng: random.new(seed) }
-  founder = history.add_newcomer(:female, 0)
+  founder = history.add_newcomer(:female, 0, spouse: none)
   var children = history.raise_children([history.marry_newcomer(founder, :male)], births[0])
   for generation in 1..generation_count - 1 {
     couples = history.marry_off(children, single_chances[generation])
@@ -57,6 +58,9 @@ pub fn generate(seed: Int) -> Family {
 
 // Returns the new couples who can have children.
 fn History.marry_off(edit self, generation: [Id], single_chance: F64) -> List<Couple> {
+  proved require every kin in generation { is_born_in(@family, kin) }
+  claim every couple in result { is_born_in(@family, couple.kin) }
+
   var couples = List<Couple>()
   for kin in generation {
     if not @family.spouses[kin].is_empty() or @rng.chance(single_chance) { continue }
@@ -92,13 +96,16 @@ fn can_marry(family: Family, kin: Id, suitor: Id) -> Bool {
 }
 
 fn History.marry_newcomer(edit self, kin: Id, sex: Sex) -> Couple {
-  spouse = @add_newcomer(sex, @family.people[kin].generation)
-  @family.marry(kin, spouse)
-  Couple { kin, spouse }
+  proved require is_born_in(@family, kin)
+
+  Couple { kin, spouse: @add_newcomer(sex, @family.people[kin].generation, spouse: kin) }
 }
 
 // Every couple has one child, and the rest of the total are shared out by lot.
 fn History.raise_children(edit self, couples: [Couple], total: Int) -> List<Id> {
+  proved require every couple in couples { is_born_in(@family, couple.kin) }
+  claim every child in result { is_born_in(@family, child) }
+
   var lots = List.filled_by(couples.size * (most_children - 1), lot => lot % couples.size)
   @rng.shuffle(edit lots)
   lots.truncate(total - couples.size)
@@ -115,6 +122,9 @@ fn History.raise_children(edit self, couples: [Couple], total: Int) -> List<Id> 
 }
 
 fn History.add_child(edit self, couple: Couple) -> Id {
+  proved require is_born_in(@family, couple.kin)
+  claim is_born_in(@family, result)
+
   kin = copy @family.people[couple.kin]
   parents = if kin.sex == :female {
     Parents { mother: couple.kin, father: couple.spouse }
@@ -127,8 +137,18 @@ fn History.add_child(edit self, couple: Couple) -> Id {
   @add(sex, kin.generation + 1, copy @family.people[parents.father].surname, parents, inherited)
 }
 
-fn History.add_newcomer(edit self, sex: Sex, generation: Int) -> Id {
-  @add(sex, generation, names.any_surname(edit @rng), none, looks.newcomer(edit @rng))
+// Only the founder comes without a spouse.
+fn History.add_newcomer(edit self, sex: Sex, generation: Int, spouse: Id?) -> Id {
+  proved require if spouse is some(kin) { is_born_in(@family, kin) } else { @family.size() == 0 }
+
+  @add(
+    sex,
+    generation,
+    names.any_surname(edit @rng),
+    none,
+    looks.newcomer(edit @rng),
+    spouse: spouse,
+  )
 }
 
 fn History.add(
@@ -138,10 +158,18 @@ fn History.add(
   surname: Text,
   parents: Parents?,
   face: looks.Looks,
+  spouse: Id? = none,
 ) -> Id {
   proved require takes_after(@family.people, parents, face)
+  proved require if parents is some(couple) {
+    is_born_in(@family, couple.mother) or is_born_in(@family, couple.father)
+  } else {
+    @family.size() == 0 or (spouse is some(kin) and is_born_in(@family, kin))
+  }
 
   name = names.christen(sex, generation, surname, edit @taken_names, edit @rng)
   style = looks.any_style(sex == :male and age_of(generation) != :child, edit @rng)
-  @family.add(Person { name, surname, sex, parents, generation, looks: face, style })
+  id = @family.add(Person { name, surname, sex, parents, generation, looks: face, style })
+  if spouse is some(kin) { @family.marry(kin, id) }
+  id
 }

@@ -103,6 +103,52 @@ pub proof fn rest_of_path_is_a_tie(family: Family, tie: Tie, at: Size) {
   }
 }
 
+// The founder was recorded first. Anyone else who has parents on record was born into the family.
+pub spec fn is_born_in(family: Family, id: Id) -> Bool {
+  id < family.size() and (id == 0 or family.people[id].parents is not none)
+}
+
+// Everyone but the founder has a parent who was born into the family, or else a spouse who was.
+pub spec fn is_one_family(family: Family) -> Bool {
+  every id in 1..family.size() {
+    if family.people[id].parents is some(parents) {
+      is_born_in(family, parents.mother) or is_born_in(family, parents.father)
+    } else {
+      any spouse in family.spouses[id] { is_born_in(family, spouse) }
+    }
+  }
+}
+
+// If nowhere nearer, they meet at the founder.
+pub proof fn any_two_have_a_tie(family: Family, from: Id, to: Id) {
+  require is_one_family(family) and from < family.size() and to < family.size()
+  claim any tie: Tie { is_tie(family, from, to, tie) }
+
+  up = line_to_founder(family, link_to_family(family, from))
+  down = line_to_founder(family, link_to_family(family, to))
+  prove is_tie(family, from, to, Tie { from, up, down, to })
+}
+
+spec fn line_to_founder(family: Family, id: Id) -> [Id] {
+  require is_one_family(family) and is_born_in(family, id)
+  claim is_line(family, result) and result[0] == id and result.last() == 0
+  claim result.size <= id + 1
+  decreases id
+
+  parents = family.people[id].parents else return [id]
+  parent = if is_born_in(family, parents.mother) { parents.mother } else { parents.father }
+  [id] + line_to_founder(family, parent)
+}
+
+// Someone who married in is reached through their spouse.
+spec fn link_to_family(family: Family, id: Id) -> Id {
+  require is_one_family(family) and id < family.size()
+  claim is_born_in(family, result) and (result == id or family.spouses[id].has(result))
+
+  if is_born_in(family, id) { return id }
+  family.spouses[id].first_where(spouse => is_born_in(family, spouse)) else id
+}
+
 fn lines_from_couple(family: Family, id: Id) -> List<Line> {
   require id < family.size()
   claim every line in result { starts_from(family, id, line) }

@@ -33,6 +33,13 @@ pub spec fn names_every_relationship(family: Family, player: Id, guest: Id, word
 
 pub fn generate(seed: Int) -> Reunion {
   claim history.looks_are_inherited(result.family) and result.seed == seed
+  claim every from in 0..result.size() {
+    every to in 0..result.size() {
+      any tie: Tie { is_tie(result.family, from, to, tie) }
+    }
+  } by {
+    kinship.any_two_have_a_tie(result.family, from, to)
+  }
 
   family = history.generate(seed)
   Reunion(family, choose_player(family, seed), seed: seed)
