@@ -1,6 +1,7 @@
 import ./family { Person }
 import ./relatives { Relation, relatives_of }
 import ./reunion { generate }
+import ./speech
 
 test "an errand begins with the closest relation, and each detail narrows it, down to one guest" {
   party = generate(each(1..=4))
@@ -86,6 +87,27 @@ test "each detail of a guest's looks fits just those of whom its words are true"
       expect all_truths[guest].has(said)
       expect clues.suspects(party, [clue])
         == party.family.ids().filter(id => all_truths[id].has(said))
+    }
+  }
+}
+
+test "a wrong guest gives the first detail that isn't true of them" {
+  party = generate(22)
+  all_truths = truths_of_everyone(party)
+  for number in 0..13 {
+    job = errand(party, number)
+    said = job.clues.map(clue => clues.words(clue))
+    for guest in 0..party.size() by 7 {
+      if guest == job.target or guest == party.player { continue }
+      missed = said.first_where(words => not all_truths[guest].has(words))
+        else panic("a second guest fits the errand")
+      ending = if missed.strip_prefix("is your ") is some(term) {
+        ", and that's for your {term}."
+      } else {
+        "Close, but that's for someone who {missed}."
+      }
+
+      expect speech.refusal(party, guest, job).ends_with(ending)
     }
   }
 }

@@ -1,5 +1,7 @@
 import ./family { Family, Parents, Person }
 import ./looks { Looks, Nose, Style }
+import ./relatives { charted, closest_words, relatives_of }
+import ./reunion { generate }
 import ./sample { named, sample_family }
 
 fn seen_by(player: Str) -> Reunion {
@@ -60,4 +62,46 @@ test "a nose is traced back only as far as it goes without a break" {
 
   expect looks_in_words(Reunion(family, 0), 8)
     == "In blue, with glasses. Has straight white hair and a Roman nose, from her grandmother Ada 2."
+}
+
+test "in a whole family, each guest gives the closest relation, and lists all the rest" {
+  party = generate(each(22, 74))
+  for guest, model in relatives_of(party.family, party.player) {
+    if guest == party.player { continue }
+    said = greeting(party, guest)
+    closest = closest_words(model).first_where(term => said.ends_with(" I'm your {term}."))
+      else panic("{said} isn't the closest")
+
+    var listed: List<Text> = [closest]
+    if other_relations(party, guest) is some(others) {
+      for phrase in (others.strip_prefix("Also your ") else others).split_text(", and your ") {
+        term = phrase.strip_suffix(" by another line") else phrase
+        expect listed.has(term) == (term != phrase)
+        listed.push(term)
+      }
+    }
+
+    expect listed.sorted() == model.map(relation => relation.words).sorted()
+  }
+}
+
+test "in a whole family, a guest says truly what the shared ancestor is to each of them" {
+  party = generate(76)
+  for guest in 0..party.size() {
+    tie = party.tie(party.player, guest)
+    (up, down) = (tie.up.size - 1, tie.down.size - 1)
+    if up == 0 or down == 0 { continue }
+
+    ancestor = party.person(tie.up[up])
+    (yours, theirs) = (charted(up, 0, ancestor.sex), charted(down, 0, ancestor.sex))
+    kin = party.person(tie.down[0]).name
+    expected = match (tie.down[0] == guest, up == down) {
+      (true, true) => "{ancestor.name} is your {yours}, and mine too."
+      (true, false) => "{ancestor.name} is your {yours}, and my {theirs}."
+      (false, true) => "I married {kin}. {ancestor.name} is your {yours}, and {kin}'s too."
+      (false, false) => "I married {kin}. {ancestor.name} is your {yours}, and {kin}'s {theirs}."
+    }
+
+    expect explanation(party, tie) == expected
+  }
 }

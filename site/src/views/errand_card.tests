@@ -19,6 +19,21 @@ test "the errand narrows nine first cousins down to one" {
   expect tab.texts(css(".errand li")) == ["is wearing blue 2 left", "has a Roman nose 1 left"]
 }
 
+test "a long errand shows all seven of its details, and the last leaves one guest" {
+  tab = open_tab("/?family=76")
+  tab.store(:local, "meals", `{"by_seed":[[76,{"errand":6,"earned":[3,3,3,3,3,3]}]]}`)
+  expect tab.texts(css(".errand h2")) == ["Take the pie to your fourth cousin"]
+  expect tab.is_visible("You have 197.")
+  expect tab.texts(css(".errand li")) == [
+    "has straight hair 40 left",
+    "has a pointed nose 14 left",
+    "is a grandchild of Hattie Olsen 4 left",
+    "is a woman 3 left",
+    "has no glasses 2 left",
+    "is wearing purple 1 left",
+  ]
+}
+
 test "the right guest takes the dish, and the next errand is the gravy" {
   tab = open()
   tab.click("Liam Mensah")

@@ -58,3 +58,27 @@ test "a guest who's related in three ways gives the closest, and then the others
   expect tab.texts(css(".also"))
     == ["Also your fifth cousin by another line, and your fifth cousin's husband"]
 }
+
+test "a guest who's related in twelve ways gives them all" {
+  tab = open_tab("/?family=22")
+  tab.type("Find a guest", "929")
+  tab.press("enter")
+  expect tab.texts(css(".relation")) == ["Your third cousin's husband"]
+  expect tab.texts(css(".also")) == [
+    "Also your fourth cousin"
+      + ", and your fourth cousin by another line".repeat(2)
+      + ", and your fourth cousin's husband, and your fifth cousin"
+      + ", and your fifth cousin by another line".repeat(5)
+      + ", and your fifth cousin's husband",
+  ]
+}
+
+test "a distant half cousin says so, and the card shows just the one shared ancestor" {
+  tab = open_tab("/?family=74")
+  tab.type("Find a guest", "2661")
+  tab.press("enter")
+  expect tab.texts(css(".relation")) == ["Your half-fourth cousin once removed"]
+  expect tab.count(css(".ancestors button")) == 1
+  expect tab.count(css(`[aria-label="Your line"] li`)) == 5
+  expect tab.count(css(`[aria-label="Their line"] li`)) == 6
+}

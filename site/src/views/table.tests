@@ -1,5 +1,6 @@
 import test_tabs { css, open_tab, wait }
 import ../rules/reunion { generate }
+import ./hair { hair_of }
 
 with test_tabs
 
@@ -16,6 +17,8 @@ test "each guest is drawn with their own hair, clothes, glasses and nose" {
     place = `.place[aria-label="` + person.full_name() + `"]`
     hair = if person.generation == 4 { "white" } else { person.looks.hair_color.name }
     expect tab.count(css("{place} .bust.hair-{hair}.outfit-{person.style.outfit.name}")) == 1
+    expect tab.attribute(css("{place} .strands"), "d") == hair_of(person).strands
+    expect tab.attribute(css("{place} .hair.back"), "d") == hair_of(person).back
     expect (tab.count(css("{place} .glasses")) == 1) == person.style.has_glasses
     expect (tab.count(css("{place} .gilt")) == 1) == (person.generation < 4)
 
