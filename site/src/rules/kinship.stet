@@ -50,6 +50,16 @@ pub fn Tie.is_half(self, family: Family) -> Bool {
 
 // Full relatives share a couple, and any others just the one ancestor.
 pub fn Tie.shared_ancestors(self, family: Family) -> List<Id> {
+  claim if is_tie(family, @from, @to, self) {
+    if @up.size > 1 and @down.size > 1 and not @is_half(family) {
+      every id: Id {
+        result.has(id) == family.is_parent(id, @down[@down.size - 2])
+      }
+    } else {
+      result == [@down[@down.size - 1]]
+    }
+  }
+
   if @up.size < 2 or @down.size < 2 or @is_half(family) { return [@up[@up.size - 1]] }
   parents = family.people[@up[@up.size - 2]].parents else panic("a line goes up through parents")
   [parents.mother, parents.father]

@@ -166,3 +166,22 @@ test "going on to a late errand keeps every star, in this family and in others" 
   expect saved(tab)
     == `{"by_seed":[` + other_family + `,[1,{"errand":12,` + earned + `,"asked":[],"refused":[]}]]}`
 }
+
+test "the twenty-fifth errand is its own, and directions lead to its target" {
+  set_time_limit(2m)
+  tab = open_tab("/")
+  tab.set_frame_rate(1)
+  earned = List.filled(24, "2").join(",")
+  tab.store(:local, "meals", `{"by_seed":[[1,{"errand":24,"earned":[` + earned + `]}]]}`)
+  expect tab.texts(css(".errand h2")) == ["Take the bread to your fifth cousin's wife"]
+
+  tab.click("Rory Honey")
+  tab.click("Ask the way")
+  while tab.count(css(".said button")) == 1 {
+    tab.click(css(".said button"))
+    tab.click("Ask the way")
+  }
+
+  tab.click("Hand over the bread")
+  expect tab.is_visible("Molly Meadows, your fifth cousin's wife, has the bread.")
+}
