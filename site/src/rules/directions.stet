@@ -51,9 +51,7 @@ fn point(opening: Str, seats: Int, advice: Str) -> Text {
   claim result.contains(if seats < 0 { " to the left." } else { " to the right." })
 
   side = if seats < 0 { " to the left." } else { " to the right." }
-  words = "{opening}{side}{advice}"
-  prove appears_at(words, side, opening.size)
-  words
+  "{opening}{side}{advice}"
 }
 
 // `next` has a true tie to the target, with at most half as many steps as the guide's closest.

@@ -60,7 +60,6 @@ fn relations_to(family: Family, player: Id, guest: Id) -> List<Text> {
   } by {
     if found.find_where(listed => listed.is_same_relationship(tie)) is some(at) {
       terms.one_relationship_has_one_term(family, found[at], tie)
-      prove words[at] == terms.term(family, tie)
     }
   }
 
