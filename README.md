@@ -23,13 +23,30 @@ It's written in Stet, whose pages are experimental, and has only been tried in C
 
 **Nobody has two seats.** It's proved that every guest has just one seat, and every seat just one guest. That close kin sit near one another is only tested.
 
-**Every relationship is worked out from the records, and the closest is given.** A *tie* is two lines of recorded parents that meet at one ancestor, with perhaps a marriage at either end. It's proved that the tie which a guest gives is a true one, that one is found if there's any, and that no true tie has fewer steps, where a step goes to a parent, a child or a spouse. Between ties of equal length, it's proved that the one with fewer marriages wins. Then a full relative comes before a half one, though telling those apart is only tested. So are putting a tie into English, listing a guest's other relationships, and that any two guests have a tie.
+**Every relationship is worked out from the records, and the closest is given.** A *tie* is two lines of recorded parents that meet at one ancestor, with perhaps a marriage at either end.
 
-**An errand adds details until it describes just one guest.** It's proved that the target fits all of an errand's details, and that nobody else does. Whether one guest fits one detail, and the words for it, are only tested, against a plain model. It's also only tested that the first detail is the closest relationship, and that each one rules somebody out.
+- It's proved that any two guests have a tie, whatever the seed, that the tie which is found is a true one, and that no true tie has fewer steps, where a step goes to a parent, a child or a spouse. Between ties of equal length, the one with fewer marriages wins, and then a full relative comes before a half one.
+- It's proved that a tie is a half one just when its two lines come down from different couples, however distant it is.
+- It's proved that a guest's list of relationships to the player names every true tie and nothing else, apart from *detours*, such as the one that would make sisters cousins. A tie by blood is a detour only if it passes through somebody twice. Which ties by marriage are detours is only tested. So are how often a term comes up in the list, and that it begins with the closest.
+- Putting a tie into English is only tested. Every blood term in eight generations is compared with a chart that was written by hand. In several whole families, every relation of the player's, and of people who married oddly, is compared with a plain model.
 
-Two smaller things are proved. A child's nose, hair color and hair texture each come from one of the two faces that they're inherited from. And an errand is completed only by offering the dish to its target, and earns its stars once.
+**An errand adds details until it describes just one guest.** It's proved that the target fits all of an errand's details, that nobody else does, that each detail rules somebody out, and that the target is never the player. It's proved that a guest fits a relation if any of their relationships has that name, and not otherwise. Whether a guest fits any other detail, and the words for it, are only tested, against a plain model. It's also only tested that the first detail is the closest relationship.
 
-Everything else is only tested: the making of the family, that directions reach their target within five questions, the scoring, the camera, saving, and what the page draws.
+**Directions are true.** It's proved that the words and the arrow point to the side where the target sits, that everyone but the target suggests somebody, and that whoever they suggest is at most half as many steps from the target. The rest of the words are only tested, against the model, and so is that five questions are enough.
+
+**Only the target completes an errand.** It's proved that offering the dish completes an errand just when the guest is the target, and adds that errand's stars once. Asking the way and taking the next errand never add, change or lose a star, and no errand is skipped. The compiler checks that only **Hand over** makes an offer. It's only tested that the page passes the right guest and target, that it saves the result, even with two tabs open, and how many stars an errand is worth.
+
+**Noses and hair are inherited.** It's proved, whatever the seed, that each child in the family has the nose, the hair color and the hair texture of one recorded parent or the other. Freckles, and the features that drift, are only tested.
+
+**A link always leads to the same family and errands,** which saved stars rely on. This is only tested: rules/links.tests has checksums of five families, and of 44 errands in each.
+
+Everything else is only tested: the rest of the making of the family, what guests say, the camera, and what the page draws.
+
+The proofs are about calls that return, so they don't say that nothing panics. Those about lists of relationships and about directions also assume that `term`, `Tie.takes_detour` and `Reunion.tie` return.
+
+## An open question
+
+In about one family in 2,000, the player sits within 200 seats of an end of the table, and in family 5935 she has seat 17. She's chosen from the middle of her generation's records, but a forebear who married a cousin may have moved seats. Choosing her by seat would mend that, but would change who she is, and her errands, for links that people already have. So it's been left.
 
 ## Where the brief was silent
 
@@ -41,7 +58,7 @@ Everything else is only tested: the making of the family, that directions reach 
 
 ## The code
 
-In site/src, rules/ has the family, kinship, seating and errands, with no vars or views. state/ has the vars, and views/ draws them. A family is made afresh from its seed at each visit, so a change to how the random numbers are used changes every family, and the errands that saved stars were for.
+In site/src, rules/ has the family, kinship, seating and errands, with no vars or views. state/ has the vars, and views/ draws them. A family is made afresh from its seed at each visit, so a change to how the random numbers are used changes every family, and the errands that saved stars were for. rules/links.tests would catch that, or a new version of Stet that drew other numbers. The plain model of kinship is in rules/relatives.tests.
 
 It uses Stet's look, icons, dialog, combobox, shortcuts and tooltips, extra/gestures and the buttons of extra/zoomable. These parts were left:
 
