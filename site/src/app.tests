@@ -16,6 +16,11 @@ test "the page opens at the player's seat, with a card for each of her neighbors
   }
 }
 
+test "family 137353 opens with guests to both sides of the player" {
+  names = open_tab("/?family=137353").texts(css(".first-name"))
+  expect names.find("You") == names.size / 2
+}
+
 test "the first errand can be played from the keyboard" {
   tab = open_tab("/")
   tab.press("g")

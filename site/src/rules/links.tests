@@ -55,6 +55,8 @@ test errands_of {
   1       => 2995010867
   19      => 3448218563
   42      => 2903808030
+  5935    => 1844502945
+  137_353 => 3575761059
   999_999 => 1368408690
 }
 
