@@ -65,6 +65,21 @@ test "the player is a single woman who sits far from both ends" {
   expect 200 < reunion.seat(reunion.player) < reunion.size() - 200
 }
 
+// Few seeds choose a player from near an end, so this gives the part to those who usually sit
+// there.
+test "whoever the player is, at least 200 guests sit to each side of her" {
+  set_time_limit(120s)
+  usual = generate(each(1, 2, 3))
+  gap = each(0, 60, 199, 200)
+  player = usual.seating.guest_at[each(gap, usual.size() - 1 - gap)]
+
+  reunion = Reunion(usual.family, player)
+  expect 200 <= reunion.seat(player) < reunion.size() - 200
+
+  // Nobody is moved without need.
+  expect (reunion.seating == usual.seating) == (gap == 200)
+}
+
 // They have to be the same relations, in order of closeness.
 fn expect_same(given: [Text], model: [Relation]) {
   expect given.sorted() == model.map(it => it.words).sorted()
