@@ -23,6 +23,8 @@ It's written in Stet, whose pages are experimental, and has only been tried in C
 
 **Nobody has two seats.** It's proved that every guest has just one seat, and every seat just one guest. That close kin sit near one another is only tested.
 
+**The table runs far to both sides.** At least 200 guests sit to each side of the player. In about one family in 1,000 the founders' children sit out of their order of birth to make it so. This is only tested.
+
 **Every relationship is worked out from the records, and the closest is given.** A *tie* is two lines of recorded parents that meet at one ancestor, with perhaps a marriage at either end.
 
 - It's proved that any two guests have a tie, whatever the seed, that the tie which is found is a true one, and that no true tie has fewer steps, where a step goes to a parent, a child or a spouse. Between ties of equal length, the one with fewer marriages wins, and then a full relative comes before a half one.
@@ -38,15 +40,11 @@ It's written in Stet, whose pages are experimental, and has only been tried in C
 
 **Noses and hair are inherited.** It's proved, whatever the seed, that each child in the family has the nose, the hair color and the hair texture of one recorded parent or the other. Freckles, and the features that drift, are only tested.
 
-**A link always leads to the same family and errands,** which saved stars rely on. This is only tested: rules/links.tests has checksums of five families, and of 44 errands in each.
+**A link always leads to the same family and errands,** which saved stars rely on. This is only tested: rules/links.tests has checksums of five families, and of 44 errands in each of seven.
 
 Everything else is only tested: the rest of the making of the family, what guests say, the camera, and what the page draws.
 
 The proofs are about calls that return, so they don't say that nothing panics. Those about lists of relationships and about directions also assume that `term`, `Tie.takes_detour` and `Reunion.tie` return.
-
-## An open question
-
-In about one family in 2,000, the player sits within 200 seats of an end of the table, and in family 5935 she has seat 17. She's chosen from the middle of her generation's records, but a forebear who married a cousin may have moved seats. Choosing her by seat would mend that, but would change who she is, and her errands, for links that people already have. So it's been left.
 
 ## Where the brief was silent
 

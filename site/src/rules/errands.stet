@@ -4,6 +4,7 @@ import ./clues { Clue, each_rules_somebody_out, fits_all }
 import ./family { Id }
 import ./looks { pick }
 import ./reunion { Reunion }
+import ./seating
 
 // Each dish goes to this relation on its first round, if the player has one.
 pub table Dish | relation: Str {
@@ -57,9 +58,11 @@ fn choose_target(reunion: Reunion, number: Size, edit rng: Rng) -> Id {
   pick(guests.filter(id => reunion.relations[id][0] == relation), edit rng)
 }
 
-// The first errand shouldn't be a long walk.
+// The first errand shouldn't be a long walk. It's measured in the usual seating, so that moving the
+// branches round never changes whom a link's errands are for.
 fn nearest_few(reunion: Reunion, guests: [Id]) -> List<Id> {
-  var nearest = guests.sorted_by(id => reunion.seats_from_player(id))
+  seat_of = seating.by_birth(reunion.family).seat_of
+  var nearest = guests.sorted_by(id => (Int(seat_of[id]) - seat_of[reunion.player]).abs())
   nearest.truncate(2)
   nearest
 }

@@ -6,6 +6,7 @@ import ./clues
 import ./errands { errand }
 import ./family { Id }
 import ./reunion { Reunion, generate }
+import ./seating
 
 fn checksum(lines: [Text]) -> u32 { fnv.hash_32(lines.join("\n")) }
 
@@ -66,4 +67,10 @@ test "family 42 has the same errands as ever, before the toast and after it" {
     == "bread for Dev Wong, who is your first cousin, is a man, has black hair, wears glasses"
   expect errand_in_words(party, 8)
     == "bread for Flora Drake, who is your third cousin twice removed's former wife, is wearing orange"
+}
+
+test "family 19325 keeps its first errand, though its branches have moved round the table" {
+  party = generate(19_325)
+  expect party.seating != seating.by_birth(party.family)
+  expect errand(party, 0).target == 972
 }

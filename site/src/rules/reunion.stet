@@ -47,7 +47,7 @@ pub fn generate(seed: Int) -> Reunion {
 
 pub fn Reunion.new(take family: Family, player: Id, seed: Int = 0) -> Reunion {
   relations = List.filled_by(family.size(), id => relations_to(family, player, id))
-  Reunion { seed, seating: seating.arrange(family), family, player, relations }
+  Reunion { seed, seating: seating.arrange(family, player), family, player, relations }
 }
 
 fn relations_to(family: Family, player: Id, guest: Id) -> List<Text> {
@@ -67,7 +67,7 @@ fn relations_to(family: Family, player: Id, guest: Id) -> List<Text> {
 }
 
 // The player is a single young woman with a sibling and a first cousin. She comes from the middle
-// of her generation, so that the table runs a long way to each side of her.
+// of her generation, so that the table seldom has to be rearranged to run a long way to each side.
 fn choose_player(family: Family, seed: Int) -> Id {
   peers = family.ids()
     .filter(id => family.people[id].age() == :adult and family.people[id].parents is not none)

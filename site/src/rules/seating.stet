@@ -28,13 +28,41 @@ fn Seating.move(edit self, guest: Id, seat: Seat) {
   @seat_of.swap(guest, other)
 }
 
+// At least this many guests should sit to each side of the player.
+const fewest_to_each_side = 200
+
+// The usual seating, in which the founders' children and their branches sit in order of birth.
+pub fn by_birth(family: Family) -> Seating {
+  claim result.seat_of.size == family.size()
+
+  seat_everyone(family, children_of(family))
+}
+
+// If the usual seating has the player near an end, the branches move round until she isn't.
+pub fn arrange(family: Family, player: Id) -> Seating {
+  claim result.seat_of.size == family.size()
+
+  var children = children_of(family)
+  for _ in 0..children[0].size {
+    seating = seat_everyone(family, children)
+    if fewest_to_each_side <= seating.seat_of[player] < family.size() - fewest_to_each_side {
+      return seating
+    }
+
+    children[0] = children[0][1..] + children[0][..1]
+  }
+
+  // A small family has no such seat for her.
+  by_birth(family)
+}
+
 // Each couple sits side by side, with their descendants spreading out to the left and the right. So
 // every branch of the family has a stretch of the table to itself.
-pub fn arrange(family: Family) -> Seating {
+fn seat_everyone(family: Family, children: [List<Id>]) -> Seating {
   claim result.seat_of.size == family.size()
 
   var order = List<Id>()
-  line_up(family, children_of(family), 0, edit order)
+  line_up(family, children, 0, edit order)
 
   var seating = Seating(family.size())
   for seat, guest in order { seating.move(guest, seat) }

@@ -3,7 +3,7 @@ import ./sample { sample_family }
 
 test "couples sit among their descendants, and Max has moved to sit with Eve" {
   family = sample_family()
-  names = arrange(family).guest_at.map(id => family.people[id].name)
+  names = by_birth(family).guest_at.map(id => family.people[id].name)
   expect names[..15].join(" ") == "Kit Lou Eve Max Pip Ivy Sam Nell Ada Otto Ben Rosa Tess Abe Zoe"
 
   // Those who neither descend from Ada nor married someone who does still get a seat, at the end.
@@ -16,7 +16,10 @@ fn gap(seating: Seating, one: Id, other: Id) -> Int {
 
 test "close kin sit near one another" {
   family = history.generate(each(1, 2, 3))
-  seating = arrange(family)
+
+  // Whoever usually has the first seat makes the branches move round.
+  usual = by_birth(family)
+  seating = each(usual, arrange(family, usual.guest_at[0]))
   expect seating.guest_at.sorted() == List.filled_by(family.size(), id => id)
 
   var gaps = List<Int>()
