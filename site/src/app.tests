@@ -47,6 +47,15 @@ test "the keys stop at the end of the table, and are left alone in the search fi
     and tab.texts(css(".chosen .seat-number")) == ["1"]
 }
 
+test "with the whole table showing, the keys step across the player's own chair" {
+  tab = open_tab("/")
+  tab.set_reduced_motion(true)
+  tab.press("left")
+  tab.click("Show all")
+  for key in ["right", "right"] { tab.press(key) }
+  expect tab.texts(css(".guest-card h2")) == ["Rory Honey seat 2,123"]
+}
+
 test "the help opens and closes" {
   tab = open_tab("/")
   tab.press("?")
