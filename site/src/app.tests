@@ -56,6 +56,25 @@ test "with the whole table showing, the keys step across the player's own chair"
   expect tab.texts(css(".guest-card h2")) == ["Rory Honey seat 2,123"]
 }
 
+test "an arrow key goes just one seat, at any zoom and anywhere along the table" {
+  set_time_limit(2m)
+  party = generate(1)
+  tab = open_tab("/")
+  tab.set_frame_rate(1)
+  var seat: Int = each(0, party.seat(party.player) - 2, party.size() - 2)
+  tab.type("Find a guest", "{seat + 1}")
+  tab.press("enter")
+  for _ in 0..each(0, 4, 9) { tab.press("-") }
+
+  for key in ["right", "right", "right", "left", "left", "left", "left"] {
+    tab.press(key)
+    seat = (seat + (if key == "right" { 1 } else { -1 })).clamp(0, party.size() - 1)
+    is_her_chair = seat == party.seat(party.player)
+    expect tab.texts(css(".guest-card h2 small")).join("")
+      == if is_her_chair { "" } else { "seat {(seat + 1).with_commas()}" }
+  }
+}
+
 test "the help opens and closes" {
   tab = open_tab("/")
   tab.press("?")
