@@ -46,10 +46,10 @@ pub fn run(command: Action) {
   }
 }
 
-// Steps on from the chosen guest if they're in view, and otherwise from the middle of the stage.
+// Steps on from the place last greeted if it's in view, and otherwise from the middle of the stage.
 fn step(seats: Int) {
   (first, end) = viewport.heading.seats_in_view(viewport.frame)
-  chosen = talk.guest.map(id => Int(party.reunion.seat(id)))
+  chosen = talk.greeted.map(id => Int(party.reunion.seat(id)))
   start = if chosen is some(seat) and first <= seat < end {
     seat
   } else {

@@ -11,21 +11,22 @@ data Choice { seed: Int, guest: Id }
 
 var choice: Choice? = none
 
-pub live guest: Id? = if @choice is some(chosen) and chosen.seed == party.seed {
+// Whose place she last stopped at, which may be her own.
+pub live greeted: Id? = if @choice is some(chosen) and chosen.seed == party.seed {
   chosen.guest
 } else {
   none
 }
+
+// Greeting her own empty chair ends the conversation.
+pub live guest: Id? = if @greeted == party.reunion.player { none } else { @greeted }
 
 pub live tie: Tie? = @guest.map(id => party.reunion.tie(party.reunion.player, id))
 
 // Everyone who links the player to that guest, or else just herself.
 pub live path: List<Id> = if @tie is some(tie) { tie.path() } else { [party.reunion.player] }
 
-// Greeting her own empty chair ends the conversation.
-pub fn greet(id: Id) {
-  @choice = if id == party.reunion.player { none } else { Choice { seed: party.seed, guest: id } }
-}
+pub fn greet(id: Id) { @choice = Choice { seed: party.seed, guest: id } }
 
 pub fn walk_to(id: Id) {
   greet(id)
