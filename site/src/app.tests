@@ -109,6 +109,18 @@ test "turning a tablet keeps the player at the table" {
   expect tab.count(css(".tree")) == 0 and tab.texts(css(".chosen .first-name")) == ["Liam"]
 }
 
+test "turning a tablet on the way to a guest still ends at the table" {
+  tab = open_tab("/")
+  tab.resize(1100, 600)
+  tab.set_frame_rate(4)
+  tab.type("Find a guest", "500")
+  tab.press("enter")
+  wait(600ms)
+  tab.resize(800, 1200)
+  wait(4s)
+  expect tab.count(css(".tree")) == 0 and tab.count(css(".bubble")) == 1
+}
+
 test "no clicks or typing make the page panic" {
   set_time_limit(3m)
   tab = open_tab("/")
