@@ -1,4 +1,4 @@
-import test_tabs { css, open_tab, wait }
+import test_tabs { BrowserTab, css, open_tab, wait }
 import ./rules/reunion { generate }
 
 with test_tabs
@@ -119,6 +119,38 @@ test "turning a tablet on the way to a guest still ends at the table" {
   tab.resize(800, 1200)
   wait(4s)
   expect tab.count(css(".tree")) == 0 and tab.count(css(".bubble")) == 1
+}
+
+// The player has greeted her mother, and then gone to seat 500.
+fn far_from_home(window: (Int, Int)) -> BrowserTab {
+  tab = open_tab("/")
+  tab.set_frame_rate(4)
+  tab.resize(window.0, window.1)
+  tab.click("Nell Nash")
+  tab.type("Seat along the table", "500")
+  tab
+}
+
+// The seats in view, and whether the guest's card takes her to be at the table or on the tree.
+fn outlook(tab: BrowserTab) -> List<Text> {
+  tab.texts(css(".seat-number")) + tab.texts(css(".choices button"))
+}
+
+test "a trip ends the same, whether the window changes size before, during or after it" {
+  set_time_limit(2m)
+  (first, second) = each(((1100, 600), (800, 1200)), ((1400, 900), (1200, 640)))
+  key = each("h", "t", "-")
+
+  expected = far_from_home(second)
+  expected.press(key)
+  wait(3s)
+
+  tab = far_from_home(first)
+  tab.press(key)
+  wait(each(100ms, 3s))
+  tab.resize(second.0, second.1)
+  wait(3s)
+  expect outlook(tab) == outlook(expected) and outlook(tab).size > 6
 }
 
 test "no clicks or typing make the page panic" {
