@@ -124,7 +124,7 @@ test "turning a tablet on the way to a guest still ends at the table" {
 // The player has greeted her mother, and then gone to seat 500.
 fn far_from_home(window: (Int, Int)) -> BrowserTab {
   tab = open_tab("/")
-  tab.set_frame_rate(4)
+  tab.set_frame_rate(1)
   tab.resize(window.0, window.1)
   tab.click("Nell Nash")
   tab.type("Seat along the table", "500")
@@ -141,16 +141,17 @@ test "a trip ends the same, whether the window changes size before, during or af
   (first, second) = each(((1100, 600), (800, 1200)), ((1400, 900), (1200, 640)))
   key = each("h", "t", "-")
 
-  expected = far_from_home(second)
-  expected.press(key)
-  wait(3s)
+  undisturbed = far_from_home(second)
+  undisturbed.press(key)
+  wait(6s)
+  expected = outlook(undisturbed)
 
   tab = far_from_home(first)
   tab.press(key)
-  wait(each(100ms, 3s))
+  wait(each(100ms, 6s))
   tab.resize(second.0, second.1)
-  wait(3s)
-  expect outlook(tab) == outlook(expected) and outlook(tab).size > 6
+  wait(6s)
+  expect outlook(tab) == expected and expected.size > 6
 }
 
 test "no clicks or typing make the page panic" {

@@ -60,6 +60,12 @@ pub fn Camera.within(self, frame: Frame) -> Camera {
   Camera { center: @center.clamp(reach, frame.seats - reach), scale }
 }
 
+// The camera that's as far from the table in a new frame as this one was in the old.
+pub fn Camera.refitted(self, from: Frame, to: Frame) -> Camera {
+  // Dividing first keeps `tree_scale` exact, which decides whether she's at the table.
+  Camera { center: @center, scale: @scale / from.near_scale() * to.near_scale() }
+}
+
 // Slides by `dx` pixels and then zooms about `x`, so that what's under a gesture stays under it.
 pub fn Camera.moved(self, x: F64, dx: F64, zoom: F64, frame: Frame) -> Camera {
   held = @position_at(x - dx, frame)

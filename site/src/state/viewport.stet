@@ -9,12 +9,12 @@ var window_size = Window.size()
 task follow_window {
   loop {
     await Window.wait_for(["resize"])
-    old_scale = @frame.near_scale()
+    old_frame = copy @frame
     @window_size = Window.size()
 
-    // Someone who's standing at the table is still standing there after their phone has turned.
-    growth = @frame.near_scale() / old_scale
-    @aim = @aim.map(it => Camera { center: it.center, scale: it.scale * growth })
+    // Someone who's standing at the table, or walking there, still is after their phone has turned.
+    @aim = @aim.map(it => it.refitted(old_frame, @frame))
+    if fly_to.running and @destination is some(goal) { fly_to(goal.refitted(old_frame, @frame)) }
   }
 }
 
