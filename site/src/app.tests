@@ -100,6 +100,16 @@ test "nothing runs off the side of a phone, a tablet or a laptop" {
   }
 }
 
+test "the buttons for the lemonade fit a phone" {
+  tab = open_tab("/")
+  tab.resize(360, 640)
+  tab.store(:local, "meals", `{"by_seed":[[1,{"errand":5,"earned":[3,3,3,3,3]}]]}`)
+  tab.press("left")
+  expect tab.is_visible("Hand over the lemonade")
+  last = tab.bounding_box("On the tree")
+  expect last.x + last.width <= 360.0
+}
+
 test "turning a tablet keeps the player at the table" {
   tab = open_tab("/")
   tab.resize(1100, 600)
