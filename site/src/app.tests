@@ -110,6 +110,32 @@ test "the buttons for the lemonade fit a phone" {
   expect last.x + last.width <= 360.0
 }
 
+// The lemonade has the longest name, and the guest in seat 1 one of the longest lines.
+test "every button is whole and on the screen, on each side of where the layout changes" {
+  set_time_limit(2m)
+  tab = open_tab("/")
+  tab.set_reduced_motion(true)
+  tab.store(:local, "meals", `{"by_seed":[[1,{"errand":5,"earned":[3,3,3,3,3]}]]}`)
+  tab.type("Find a guest", "1")
+  tab.press("enter")
+
+  for key in ["a", "t", "?"] {
+    tab.press(key)
+    for width in [320, 360, 759, 760, 1099, 1100] {
+      tab.resize(width, 720)
+      buttons = tab.bounding_boxes(css("button"))
+      expect buttons.size > 10
+      for button in buttons {
+        expect 0.0 <= button.x and button.x + button.width <= F64(width)
+      }
+
+      for place in 1..=3 {
+        expect not tab.overflows_horizontally(css(".choices button:nth-child({place})"))
+      }
+    }
+  }
+}
+
 test "turning a tablet keeps the player at the table" {
   tab = open_tab("/")
   tab.resize(1100, 600)
