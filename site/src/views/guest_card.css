@@ -37,7 +37,7 @@ p { margin: 0 }
     background: var(--paper);
   }
 
-  .choices button { flex: auto; padding-inline: 8px }
+  .choices button { flex: auto; padding-inline: 8px; line-height: 1.1; white-space: normal }
   .choices :global(svg) { display: none }
   .welcome { gap: 14px; --avatar-size: 64px }
   .welcome h2 { font-size: 1.1rem }
