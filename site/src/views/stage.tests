@@ -72,3 +72,14 @@ test "the wheel zooms, and turned sideways it pans" {
   tab.scroll_by(css(picture), 0.0, 300.0)
   expect tab.count(css(".place")) > 14
 }
+
+test "a finger that was on the table when the family changed doesn't stop later taps" {
+  tab = open()
+  tab.click("Another family")
+  tab.finger_down(css(picture), 400.0, 60.0, finger: 2)
+  tab.back()
+  tab.finger_move(css(".cards"), 400.0, 60.0, finger: 2)
+  tab.finger_up(finger: 2)
+  tab.tap("Rory Honey")
+  expect tab.texts(css(".relation")) == ["Your father"]
+}
