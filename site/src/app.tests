@@ -219,3 +219,38 @@ test "a link and a save lead back to the same errand, after the toast too" {
   tab.click("Hand over the bread")
   expect tab.is_visible("Delivered!")
 }
+
+type Doing = touching | walking | marking | toasting
+
+// The first family's meal is over, so that it could show a toast.
+test "nothing that's begun in one family carries on in another" {
+  set_time_limit(2m)
+  doing = each(Doing.all)
+  over = `{"errand":7,"earned":[3,3,3,3,3,3,3,3]}`
+  progress = if doing == :toasting { over } else { `{}` }
+  tab = open_tab("/?family=1")
+  tab.set_frame_rate(1)
+  tab.store(:local, "meals", `{"by_seed":[[1,` + over + `]]}`)
+  untouched = tab.screen()
+
+  tab.click("Another family")
+  seed = tab.address().cut('=').1 else panic("the address has no family")
+  tab.store(:local, "meals", `{"by_seed":[[1,` + over + `],[` + seed + `,` + progress + `]]}`)
+  match doing {
+    :touching => tab.finger_down(css(".stage > svg"), 400.0, 60.0, finger: 2)
+    :walking => tab.press("left")
+    :marking => tab.click("Mark them on the tree")
+    :toasting => tab.click("Stand for the toast")
+  }
+
+  tab.back()
+  if doing == :touching {
+    tab.finger_move(css(".cards"), 400.0, 60.0, finger: 2)
+    tab.finger_up(finger: 2)
+  }
+
+  wait(5s)
+  expect tab.screen() == untouched
+  tab.tap("Rory Honey")
+  expect tab.texts(css(".relation")) == ["Your father"]
+}
