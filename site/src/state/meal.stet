@@ -102,9 +102,9 @@ pub fn toggle_marks() {
 }
 
 // When the last dish of the first round has arrived, the family makes a toast before it goes on.
-var has_stood_up = false
-pub live is_toasting = @has_stood_up and @is_meal_over
+var toasted_seed: Int? = none
+pub live is_toasting = @toasted_seed == party.seed and @is_meal_over
 pub live is_meal_over = @progress.is_delivered() and @progress.earned.size == errands.Dish.all.size
 
-pub fn stand_for_toast() { @has_stood_up = true }
-pub fn sit_down() { @has_stood_up = false }
+pub fn stand_for_toast() { @toasted_seed = party.seed }
+pub fn sit_down() { @toasted_seed = none }

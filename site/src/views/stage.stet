@@ -10,45 +10,6 @@ import ./table { Table }
 import ./tree { Legend, Tree }
 import ./walker { Walker }
 
-var pointers = gestures.Pointers.new()
-var flick = gestures.Flick.new()
-
-// A guest hears a press before the stage does, and leaves their id here for it.
-var touched: Id? = none
-var pressed: Id? = none
-
-fn press(event: PointerEvent) {
-  @pressed = @touched.take()
-  if event.button != 0 { return }
-  viewport.stop()
-  @pointers.press(event)
-  @flick = gestures.Flick.new()
-}
-
-fn drag(event: PointerEvent) {
-  motion = @pointers.move(event) else return
-  @flick.add(motion, event.time_stamp)
-  viewport.follow(motion)
-}
-
-fn lift(event: PointerEvent) {
-  if @pointers.count() == 0 { return }
-  if @pointers.lift(event) {
-    tap(event)
-  } else if @pointers.count() == 0 and @flick.speed(event.time_stamp) is some((speed, _)) {
-    viewport.coast(speed)
-  }
-}
-
-// A tap on a face greets that guest. From far off, a tap on anything else goes closer.
-fn tap(event: PointerEvent) {
-  if @pressed is some(guest) {
-    talk.greet(guest)
-  } else if not table.shows_faces {
-    viewport.zoom(3.0, event.x)
-  }
-}
-
 // The wheel zooms, unless it's turned sideways.
 fn turn_wheel(event: PointerEvent) {
   event.prevent_default()
@@ -60,6 +21,46 @@ fn turn_wheel(event: PointerEvent) {
 pub view Stage() {
   live frame = viewport.frame
   live lawn_y = viewport.table_y + 88.0 * viewport.unit
+
+  // These start afresh with the picture, since a new one doesn't hear the old one's fingers lift.
+  var pointers = gestures.Pointers.new()
+  var flick = gestures.Flick.new()
+
+  // A guest hears a press before the stage does, and leaves their id here for it.
+  var touched: Id? = none
+  var pressed: Id? = none
+
+  fn press(event: PointerEvent) {
+    @pressed = @touched.take()
+    if event.button != 0 { return }
+    viewport.stop()
+    @pointers.press(event)
+    @flick = gestures.Flick.new()
+  }
+
+  fn drag(event: PointerEvent) {
+    motion = @pointers.move(event) else return
+    @flick.add(motion, event.time_stamp)
+    viewport.follow(motion)
+  }
+
+  fn lift(event: PointerEvent) {
+    if @pointers.count() == 0 { return }
+    if @pointers.lift(event) {
+      tap(event)
+    } else if @pointers.count() == 0 and @flick.speed(event.time_stamp) is some((speed, _)) {
+      viewport.coast(speed)
+    }
+  }
+
+  // A tap on a face greets that guest. From far off, a tap on anything else goes closer.
+  fn tap(event: PointerEvent) {
+    if @pressed is some(guest) {
+      talk.greet(guest)
+    } else if not table.shows_faces {
+      viewport.zoom(3.0, event.x)
+    }
+  }
 
   <div class="stage">
     <svg
