@@ -39,3 +39,9 @@ test "the dish passes from the player's tray to the guest's plate" {
   expect tab.count(css(".walker .dish")) == 0
   expect tab.count(css(`.place[aria-label="Liam Mensah"] .dish`)) == 1
 }
+
+test "a wide, low window opens on faces and not on a crowd" {
+  tab = open_tab("/")
+  tab.resize(5120, 600)
+  expect tab.is_visible("Liam Mensah")
+}
