@@ -45,3 +45,14 @@ test "a wide, low window opens on faces and not on a crowd" {
   tab.resize(5120, 600)
   expect tab.is_visible("Liam Mensah")
 }
+
+test "in a window of any shape, the player starts where she can see her neighbor's face" {
+  set_time_limit(2m)
+  tab = open_tab("/")
+  for width in [240, 760, 1920, 3840, 7680] {
+    for height in [200, 560, 1080, 2400] {
+      tab.resize(width, height)
+      expect tab.count(css(`.place[aria-label="Liam Mensah"] .nose`)) == 1
+    }
+  }
+}
