@@ -10,8 +10,10 @@ import ./crowd { Crowd }
 import ./face { Bust, Mood }
 import ./walker { Served }
 
-// With narrower seats than this there would be too many faces to draw, and too small to read.
-pub live shows_faces = viewport.camera.scale >= max(22.0, viewport.frame.width / 64.0)
+// Someone who's standing at the table always sees faces. Farther off, with narrower seats than this
+// there would be too many to draw, and too small to read.
+pub live shows_faces =
+  viewport.lift == 0.0 or viewport.camera.scale >= max(22.0, viewport.frame.width / 64.0)
 
 // `on.press` says which guest a pointer came down on, which may be the start of a tap or a drag.
 pub view Table(on.press: Id) {
