@@ -13,8 +13,9 @@ import ./views/help { Help }
 import ./views/overview { Overview }
 import ./views/stage { Stage }
 
-// No other button, key or timer can complete an errand.
+// Nothing but the guest's card and the keys can complete an errand.
 claim never uses Progress.offer except [meal.hand_over]
+claim never uses meal.hand_over except [GuestCard, commands.hear]
 
 view Page() {
   <main class="reunion light" key={party.seed} on.keydown={commands.hear(event)}>
@@ -38,7 +39,7 @@ view Header() {
     <button class="ghost" aria-label="Another family" on.click={party.meet_another_family()}>
       <Icon name={icons.dices}/><span class="label">"Another family"</span>
     </button>
-    <button class="ghost" aria-label="How to play" on.click={commands.run(:help)}>
+    <button class="ghost" aria-label="How to play" on.click={commands.open_help()}>
       <Icon name={icons.circle_question_mark}/><span class="label">"How to play"</span>
     </button>
   </header>

@@ -98,6 +98,16 @@ pub fn Reunion.tie(self, from: Id, to: Id) -> Tie {
     if is_tie(@family, from, to, tie) { result.steps() <= tie.steps() }
   }
 
+  // Of two that are as short, blood comes before marriage, and a full relative before a half one.
+  claim every tie: Tie {
+    if is_tie(@family, from, to, tie) and tie.steps() == result.steps() {
+      result.marriages() <= tie.marriages()
+        and (result.marriages() < tie.marriages()
+          or not result.is_half(@family)
+          or tie.is_half(@family))
+    }
+  }
+
   kinship.closest(@family, from, to)
     else panic("every guest descends from the founders, or married someone who does")
 }

@@ -26,13 +26,14 @@ pub const all: List<Command<Action>> = [
 var listener = shortcuts.Listener()
 pub var is_help_open = false
 
+pub fn open_help() { @is_help_open = true }
 pub fn close_help() { @is_help_open = false }
 
 pub fn hear(event: KeyEvent) {
   if @listener.press(event, all) is some(command) { run(command) }
 }
 
-pub fn run(command: Action) {
+fn run(command: Action) {
   match command {
     :step(seats) => step(seats)
     :pan(screens) => viewport.pan(screens)
@@ -42,7 +43,7 @@ pub fn run(command: Action) {
     :ask => meal.ask_the_way()
     :hand_over => meal.hand_over()
     :search => Window.focus("search")
-    :help => @is_help_open = true
+    :help => open_help()
   }
 }
 
