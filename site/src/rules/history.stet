@@ -2,7 +2,7 @@
 import random { Rng }
 import ./family { Family, Id, Parents, Person, Sex, age_of, generation_count }
 import ./kinship { is_born_in, is_one_family }
-import ./looks
+import ./looks { happens }
 import ./names
 
 // How many children each generation has. With those who marry in, that's about 3,000 guests.
@@ -63,17 +63,18 @@ fn History.marry_off(edit self, generation: [Id], single_chance: F64) -> List<Co
 
   var couples = List<Couple>()
   for kin in generation {
-    if not @family.spouses[kin].is_empty() or @rng.chance(single_chance) { continue }
+    if not @family.spouses[kin].is_empty() or happens(single_chance, edit @rng) { continue }
     sex = @family.people[kin].sex
 
-    if @rng.chance(cousin_chance) and @meet_cousin(kin, generation) is some(spouse) {
+    if happens(cousin_chance, edit @rng) and @meet_cousin(kin, generation) is some(spouse) {
       @family.marry(kin, spouse)
       couples.push(Couple { kin, spouse })
-    } else if age_of(@family.people[kin].generation) != :portrait and @rng.chance(same_sex_chance) {
+    } else if age_of(@family.people[kin].generation) != :portrait
+        and happens(same_sex_chance, edit @rng) {
       _ = @marry_newcomer(kin, sex)
     } else {
       couples.push(@marry_newcomer(kin, opposite(sex)))
-      if @rng.chance(remarriage_chance) { couples.push(@marry_newcomer(kin, opposite(sex))) }
+      if happens(remarriage_chance, edit @rng) { couples.push(@marry_newcomer(kin, opposite(sex))) }
     }
   }
 

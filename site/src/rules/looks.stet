@@ -56,11 +56,11 @@ pub fn inherit(kin: Looks, spouse: Looks, edit rng: Rng) -> Looks {
 }
 
 fn either<T: Copy>(kin: T, spouse: T, edit rng: Rng) -> T {
-  if rng.chance(stubbornness) { kin } else { spouse }
+  if happens(stubbornness, edit rng) { kin } else { spouse }
 }
 
 fn blend(one: Degree, other: Degree, edit rng: Rng) -> Degree {
-  ((one + other) / 2 + rng.between(-drift, drift)).clamp(0, 100)
+  ((one + other) / 2 + rng.below(2 * drift + 1) - drift).clamp(0, 100)
 }
 
 // The looks of someone who has no recorded parents.
@@ -76,7 +76,7 @@ pub fn newcomer(edit rng: Rng) -> Looks {
     nose: pick(Nose.all, edit rng),
     hair_color: pick(hair_colors, edit rng),
     hair_texture: pick(HairTexture.all, edit rng),
-    has_freckles: rng.chance(0.25),
+    has_freckles: happens(0.25, edit rng),
     skin,
     face_width: any_degree(edit rng),
     chin: any_degree(edit rng),
@@ -86,8 +86,10 @@ pub fn newcomer(edit rng: Rng) -> Looks {
   }
 }
 
-fn any_degree(edit rng: Rng) -> Degree { rng.between(0, 100) }
+fn any_degree(edit rng: Rng) -> Degree { rng.below(101) }
 
+// Links rely on these, so they use only the draws that Stet keeps the same between releases.
+pub fn happens(chance: F64, edit rng: Rng) -> Bool { rng.float() < chance }
 pub fn pick<T: Copy>(choices: [T], edit rng: Rng) -> T { choices[rng.below(choices.size)] }
 
 pub type Outfit = red | orange | yellow | green | blue | purple
@@ -105,7 +107,7 @@ pub fn any_style(can_grow_whiskers: Bool, edit rng: Rng) -> Style {
   Style {
     outfit: pick(Outfit.all, edit rng),
     haircut: pick(Haircut.all, edit rng),
-    has_glasses: rng.chance(0.25),
-    has_whiskers: can_grow_whiskers and rng.chance(0.45),
+    has_glasses: happens(0.25, edit rng),
+    has_whiskers: can_grow_whiskers and happens(0.45, edit rng),
   }
 }
