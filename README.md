@@ -36,7 +36,7 @@ It's written in Stet, whose pages are experimental, and has only been tried in C
 
 **Directions are true.** It's proved that the words and the arrow point to the side where the target sits, that everyone but the target suggests somebody, and that whoever they suggest is at most half as many steps from the target. The rest of the words are only tested, against the model, and so is that five questions are enough.
 
-**Only the target completes an errand.** It's proved that offering the dish completes an errand just when the guest is the target, and adds that errand's stars once. Asking the way and taking the next errand never add, change or lose a star, and no errand is skipped. The compiler checks that only **Hand over** makes an offer. It's only tested that the page passes the right guest and target, that it saves the result, even with two tabs open, and how many stars an errand is worth.
+**Only the target completes an errand.** It's proved that offering the dish completes an errand just when the guest is the target, and adds that errand's stars once. Asking the way and taking the next errand never touch the stars that have been earned, and no errand is skipped. The compiler checks that only the guest's card and the keys can make an offer. That it's just **Hand over** and its key that do is only tested. It's only tested that the page passes the right guest and target, that it saves the result, even with two tabs open, and how many stars an errand is worth.
 
 **Noses and hair are inherited.** It's proved, whatever the seed, that each child in the family has the nose, the hair color and the hair texture of one recorded parent or the other. Freckles, and the features that drift, are only tested.
 
@@ -46,11 +46,17 @@ Everything else is only tested: the rest of the making of the family, what guest
 
 The proofs are about calls that return, so they don't say that nothing panics. Those about lists of relationships and about directions also assume that `term`, `Tie.takes_detour` and `Reunion.tie` return.
 
+## Open questions
+
+- **Should blood always come before marriage?** Today the fewest steps win, so a fourth cousin who has married your third cousin says "I'm your third cousin's husband". Putting blood first would change the errands of existing links.
+- **Should each family have its own save?** Today they share one. If it's damaged, which takes an edit by hand or another version of the page, every family starts afresh, and the old text is kept under `meals.unread`. Separate saves would lose only the damaged family, but today's would have to be moved over.
+
 ## Where the brief was silent
 
 - A marriage counts as a step, so a man who has married his third cousin calls her his wife. It also means that someone's "closest" tie can be by marriage when there's a longer one by blood. The card lists the others.
 - A chain that has a marriage in its middle, such as an uncle's wife's sister, doesn't count as a tie.
 - An errand for "your fourth cousin" counts everyone who is one, even if they're also something closer.
+- Each of the first eight dishes is meant for a set relation. If the player has none, it goes to any other. That happens to the tea in about one family in four, and to the gravy in one in 300.
 - Those who marry in have no recorded parents. Now and then third or more distant cousins marry, and some guests marry twice, which makes half relatives.
 - The first four generations attend as portraits, and talk like anyone else.
 

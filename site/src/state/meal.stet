@@ -31,7 +31,7 @@ fn change(step: pure fn(edit Progress)) {
 // A guest has a short line for the bubble, a longer one for the card, and maybe someone to suggest.
 pub data Reply { call: Text, words: Text, next: Id? = none }
 
-// This follows from what's saved, so a guest who's visited again says the same thing again.
+// This follows from what's saved, so a guest who's visited again remembers what they were asked.
 pub fn reply_of(guest: Id) -> Reply {
   if is_served(guest) {
     thanks = speech.thanks(@errand.dish)
@@ -57,7 +57,8 @@ pub fn reply_of(guest: Id) -> Reply {
   }
 }
 
-// A guest who has both given directions and refused the dish repeats whichever came last.
+// A guest who has both given directions and refused the dish repeats the directions, unless that
+// offer is the last thing that the player did.
 var last_offered: Id? = none
 
 live has_just_refused =
