@@ -1,5 +1,6 @@
 // In the first family the bread is for Liam Mensah, who sits just to the left of the player.
 import test_tabs { BrowserTab, css, open_tab, role, wait }
+import ./helpers { go_to_seat, is_inside, open_at_errand }
 
 with test_tabs
 
@@ -184,4 +185,27 @@ test "the twenty-fifth errand is its own, and directions lead to its target" {
 
   tab.click("Hand over the bread")
   expect tab.is_visible("Molly Meadows, your fifth cousin's wife, has the bread.")
+}
+
+// How many of these parts of the errand are cut off by an edge, or covered by the guest's buttons.
+fn unreadable(tab: BrowserTab, parts: Str) -> Int {
+  edges = tab.bounding_boxes(css("main, .cards, .errand"))
+  covers = tab.bounding_boxes(css(".overview, .choices"))
+  tab.bounding_boxes(css(".errand :is({parts})")).count(
+    part => edges.any(edge => not is_inside(part, edge))
+      or covers.any(cover => cover.overlaps(part))
+  )
+}
+
+test "all four details of the pie's errand show on a small laptop" {
+  tab = open_at_errand(1, 7)
+  tab.resize(1024, 640)
+  expect tab.texts(css(".errand h2")) == ["Take the pie to your fourth cousin"]
+  expect tab.texts(css(".errand li")) == [
+    "wears glasses 71 left",
+    "has blond hair 10 left",
+    "is a grandchild of Olga Varga 2 left",
+    "is wearing orange 1 left",
+  ]
+  expect unreadable(tab, "h2, li") == 0
 }

@@ -1,0 +1,30 @@
+// Steps and measurements that the views' tests share.
+import test_tabs { BoundingBox, BrowserTab, css, open_tab }
+
+// Errands count from 1 here, as they do on the card. Walks take no time.
+pub fn open_at_errand(family: Int, number: Int) -> BrowserTab {
+  tab = open_tab("/?family={family}")
+  tab.set_reduced_motion(true)
+  earned = List.filled(number - 1, "3").join(",")
+  progress = "\{\"errand\":{number - 1},\"earned\":[{earned}]}"
+  tab.store(:local, "meals", "\{\"by_seed\":[[{family},{progress}]]}")
+  tab
+}
+
+pub fn go_to_seat(tab: BrowserTab, number: Int) {
+  tab.type("Find a guest", "{number}")
+  tab.press("enter")
+}
+
+// The browser scrolls by whole pixels, so an edge can be out by half of one.
+pub fn is_inside(inner: BoundingBox, outer: BoundingBox) -> Bool {
+  inner.x >= outer.x - 0.5
+    and inner.y >= outer.y - 0.5
+    and inner.x + inner.width <= outer.x + outer.width + 0.5
+    and inner.y + inner.height <= outer.y + outer.height + 0.5
+}
+
+// The page's outermost element fills the window, and scrolls what's in it.
+pub fn is_in_window(tab: BrowserTab, box: BoundingBox) -> Bool {
+  is_inside(box, tab.bounding_box(css("main")))
+}
