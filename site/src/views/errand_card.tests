@@ -209,3 +209,32 @@ test "all four details of the pie's errand show on a small laptop" {
   ]
   expect unreadable(tab, "h2, li") == 0
 }
+
+// These are on each side of where the layout changes, and of where the card stops growing.
+const laptop_windows = [
+  (1024, 640), (1024, 700), (1099, 640), (1100, 640), (1280, 720), (1920, 1080),
+]
+
+test "on a laptop, every errand of a first meal shows whole if it has up to six details" {
+  set_time_limit(3m)
+  family = each(1..=12)
+  for number in 1..=8 {
+    tab = open_at_errand(family, number)
+    tab.resize(1024, 640)
+    if tab.count(css(".errand li")) <= 6 { expect unreadable(tab, "header, h2, p, li") == 0 }
+    tab.close()
+  }
+}
+
+// These have the longest headings and details of the first 40 errands in families 0 to 999.
+test "the wordiest errands of up to six details show whole on any laptop" {
+  set_time_limit(3m)
+  (family, number) = each((2, 2), (43, 6), (107, 30), (546, 14), (621, 8), (878, 36), (921, 17))
+  tab = open_at_errand(family, number)
+  tab.press("left")
+  expect tab.count(css(".errand li")) is 5 | 6
+  for (width, height) in laptop_windows {
+    tab.resize(width, height)
+    expect unreadable(tab, "header, h2, p, li") == 0
+  }
+}
