@@ -30,7 +30,7 @@ fn stage_height(width: F64, height: F64) -> F64 {
   room = if width < 760.0 {
     height * 0.42
   } else if width < 1100.0 {
-    height - min(460.0, height / 2.0)
+    height - (height / 2.0).clamp(330.0, 460.0)
   } else {
     height - 330.0
   }

@@ -4,7 +4,7 @@
   flex-direction: column;
   gap: 4px;
   width: clamp(320px, 31%, 440px);
-  padding: 8px 14px 10px;
+  padding: 8px 14px;
   overflow: auto;
   border: 1px solid var(--rule);
   border-radius: 8px;
@@ -19,20 +19,24 @@ p { margin: 0 }
 .lost { color: var(--rule) }
 
 .order { display: flex; align-items: center; gap: 12px }
-h2 { margin: 0 0 2px; font: 400 1.25rem/1.15 var(--font-heading); letter-spacing: 0 }
+h2 { margin: 0 0 2px; font: 400 1.05rem/1.15 var(--font-heading); letter-spacing: 0 }
 h2 b { color: var(--wine) }
 .count { display: flex; flex-wrap: wrap; align-items: baseline; gap: 0 6px; color: var(--faded-ink); font-size: 0.85rem }
 .count button { font-size: inherit }
 .delivered h2 { color: var(--teal); font-size: 1.5rem; font-weight: 700 }
 .primary { flex: none; align-self: flex-end; margin-top: auto }
 
-.details { display: flex; flex-wrap: wrap; align-items: baseline; gap: 4px; margin-top: 4px }
+.details { display: flex; flex-wrap: wrap; align-items: baseline; gap: 3px 4px }
 .details p { margin-right: 2px; font: italic 1rem var(--font-heading) }
 ol { display: contents; list-style: none }
-li { padding: 1px 8px; border-radius: 11px; background: #f6e8c6; font-size: 0.85rem; font-weight: 600 }
+li { padding: 1px 8px; border-radius: 11px; background: #f6e8c6; font-size: 0.85rem; font-weight: 600; line-height: 1.25 }
 li span { color: var(--faded-ink); font-size: 0.72rem; font-weight: 400; white-space: nowrap }
+
+/* This fits two details to a row, and so six in the room that viewport.stet leaves. */
+@media (min-width: 1024px) {
+  .errand { min-width: 390px }
+}
 
 @media (max-width: 759px) {
   .errand { width: auto; --dish-size: 40px }
-  h2 { font-size: 1.05rem }
 }

@@ -1,6 +1,6 @@
 // In the first family the bread is for Liam Mensah, who sits just to the left of the player.
 import test_tabs { BrowserTab, css, open_tab, role, wait }
-import ./helpers { go_to_seat, is_inside, open_at_errand }
+import ./helpers { go_to_seat, is_inside, open_at_errand, skip_to_errand }
 
 with test_tabs
 
@@ -218,11 +218,12 @@ const laptop_windows = [
 test "on a laptop, every errand of a first meal shows whole if it has up to six details" {
   set_time_limit(3m)
   family = each(1..=12)
+  tab = open_tab("/?family={family}")
+  tab.resize(1024, 640)
   for number in 1..=8 {
-    tab = open_at_errand(family, number)
-    tab.resize(1024, 640)
+    skip_to_errand(tab, family, number)
+    expect tab.is_visible("Errand {number} of 8")
     if tab.count(css(".errand li")) <= 6 { expect unreadable(tab, "header, h2, p, li") == 0 }
-    tab.close()
   }
 }
 

@@ -5,10 +5,14 @@ import test_tabs { BoundingBox, BrowserTab, css, open_tab }
 pub fn open_at_errand(family: Int, number: Int) -> BrowserTab {
   tab = open_tab("/?family={family}")
   tab.set_reduced_motion(true)
+  skip_to_errand(tab, family, number)
+  tab
+}
+
+pub fn skip_to_errand(tab: BrowserTab, family: Int, number: Int) {
   earned = List.filled(number - 1, "3").join(",")
   progress = "\{\"errand\":{number - 1},\"earned\":[{earned}]}"
   tab.store(:local, "meals", "\{\"by_seed\":[[{family},{progress}]]}")
-  tab
 }
 
 pub fn go_to_seat(tab: BrowserTab, number: Int) {

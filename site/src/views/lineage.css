@@ -42,7 +42,8 @@ button {
 .player { --avatar-ring: var(--teal) }
 .chosen { --avatar-ring: var(--wine) }
 
-@media (max-width: 759px) {
+/* It's short of room on a phone, and in the narrowest windows that have it beside the reply. */
+@media (max-width: 759px), (min-width: 1100px) and (max-width: 1159px) {
   .lineage { --avatar-size: 30px }
   .ancestors { width: 44px }
   button { font-size: 0.66rem }
