@@ -207,7 +207,7 @@ test "all four details of the pie's errand show on a small laptop" {
     "is a grandchild of Olga Varga 2 left",
     "is wearing orange 1 left",
   ]
-  expect unreadable(tab, "h2, li") == 0
+  expect unreadable(tab, "h2, li") == 0 and not tab.is_visible(sign)
 }
 
 // These are on each side of where the layout changes, and of where the card stops growing.
@@ -238,4 +238,20 @@ test "the wordiest errands of up to six details show whole on any laptop" {
     tab.resize(width, height)
     expect unreadable(tab, "header, h2, p, li") == 0
   }
+}
+
+const sign = "More details"
+
+test "a phone that cuts off the gravy's details says so, and a laptop shows all six" {
+  tab = open_at_errand(2, 2)
+  tab.resize(1024, 640)
+  expect tab.texts(css(".errand li"))[5..] == ["has curly hair 1 left"]
+  expect unreadable(tab, "li") == 0 and not tab.is_visible(sign)
+
+  tab.resize(320, 568)
+  tab.press("left")
+  expect unreadable(tab, "h2") == 0 and unreadable(tab, "li:last-child") == 1
+  expect tab.is_visible(sign)
+  tab.click(sign)
+  expect unreadable(tab, "li") == 0 and not tab.is_visible(sign)
 }
