@@ -1,6 +1,6 @@
 // In the first family the bread is for Liam Mensah, who sits just to the left of the player.
 import test_tabs { BrowserTab, css, open_tab, role, wait }
-import ./helpers { go_to_seat, is_inside, open_at_errand, skip_to_errand }
+import ./helpers { go_to_seat, is_in_window, is_inside, open_at_errand, skip_to_errand }
 
 with test_tabs
 
@@ -254,4 +254,69 @@ test "a phone that cuts off the gravy's details says so, and a laptop shows all 
   expect tab.is_visible(sign)
   tab.click(sign)
   expect unreadable(tab, "li") == 0 and not tab.is_visible(sign)
+}
+
+// Returns whether there's a sign.
+fn expect_true_sign(tab: BrowserTab) -> Bool {
+  wait(100ms)
+  expect tab.is_visible(sign) == (unreadable(tab, "li") > 0)
+  if not tab.is_visible(sign) { return false }
+  box = tab.bounding_box(sign)
+  expect is_in_window(tab, box)
+  expect tab.count(css(".choices")) == 0 or not box.overlaps(tab.bounding_box(css(".choices")))
+  true
+}
+
+// These errands have two, six and eight details.
+test "in any window, however it's scrolled, the sign shows just when a detail doesn't" {
+  set_time_limit(3m)
+  (family, number) = each((1, 1), (2, 2), (664, 19))
+  (width, height) = each((320, 568), (390, 844), (667, 375), (844, 390), (760, 640), (1024, 640))
+  tab = open_at_errand(family, number)
+  tab.resize(width, height)
+  _ = expect_true_sign(tab)
+  tab.press("left")
+  for distance in [0.0, 40.0, 2000.0, 2000.0, -90.0, -2000.0, -2000.0] {
+    tab.scroll_by(css(".errand"), 0.0, distance)
+    _ = expect_true_sign(tab)
+  }
+
+  // A search scrolls a phone's errand away upward.
+  go_to_seat(tab, 2500)
+  if expect_true_sign(tab) { tab.click(sign) }
+  expect not expect_true_sign(tab)
+}
+
+type Hand = finger | mouse | keys
+
+test "the sign leads to every detail by touch, mouse or keys, even if they can't all show at once" {
+  set_time_limit(2m)
+  hand = each(Hand.all)
+  tab = open_at_errand(664, 19)
+  tab.resize(320, 180)
+  tab.press("left")
+
+  var seen = Set<Int>()
+  for _ in 0..2 {
+    expect expect_true_sign(tab)
+    match hand {
+      :finger => tab.tap(sign)
+      :mouse => tab.click(sign)
+      :keys => {
+        for _ in 0..12 {
+          if not tab.is_focused(sign) { tab.press("tab") }
+        }
+
+        tab.press("enter")
+      }
+    }
+
+    expect expect_true_sign(tab)
+    for i, detail in tab.bounding_boxes(css(".errand li")) {
+      is_clear = unreadable(tab, "li:nth-child({i + 1})") == 0
+      if is_clear and not detail.overlaps(tab.bounding_box(sign)) { _ = seen.add(i) }
+    }
+  }
+
+  expect seen.size == 8
 }
