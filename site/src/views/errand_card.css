@@ -26,7 +26,7 @@ h2 b { color: var(--wine) }
 .delivered h2 { color: var(--teal); font-size: 1.5rem; font-weight: 700 }
 .primary { flex: none; align-self: flex-end; margin-top: auto }
 
-.details { display: flex; flex-wrap: wrap; align-items: baseline; gap: 3px 4px }
+.details { display: flex; flex-wrap: wrap; align-items: baseline; gap: 3px 4px; outline: none }
 .details p { margin-right: 2px; font: italic 1rem var(--font-heading) }
 ol { display: contents; list-style: none }
 li { padding: 1px 8px; border-radius: 11px; background: #f6e8c6; font-size: 0.85rem; font-weight: 600; line-height: 1.25 }
@@ -39,4 +39,7 @@ li span { color: var(--faded-ink); font-size: 0.72rem; font-weight: 400; white-s
 
 @media (max-width: 759px) {
   .errand { width: auto; --dish-size: 40px }
+
+  /* What's scrolled to has to clear the guest's buttons. */
+  .errand, .details, li { scroll-margin-bottom: 3.25rem }
 }

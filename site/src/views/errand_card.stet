@@ -4,12 +4,13 @@ import ../rules/errands { Dish }
 import ../state/meal
 import ../state/party
 import ./dishes { DishIcon }
+import ./more_details { MoreDetails }
 
 pub view ErrandCard() {
   live number = meal.progress.errand + 1
   live is_delivered = meal.progress.is_delivered()
 
-  <section class="errand" class.delivered={@is_delivered} aria-label="Errand">
+  <section id="errand" class="errand" class.delivered={@is_delivered} aria-label="Errand">
     <header>
       <p class="number">
         "Errand {@number}"
@@ -56,11 +57,11 @@ view Order() {
 view Details() {
   live list = meal.errand.clues
 
-  <div class="details">
-    <p>"It's the one who"</p>
+  <div id="details" class="details" tabindex="-1">
+    <p id="details-start">"It's the one who"</p>
     <ol>
       for i in 1..@list.size {
-        <li>
+        <li id={if i == @list.size - 1 { "details-end" } else { none }}>
           "{clues.words(@list[i])} "
           <span data-tip="How many guests still fit">
             "{clues.suspects(party.reunion, @list[..i + 1]).size} left"
@@ -68,6 +69,7 @@ view Details() {
         </li>
       }
     </ol>
+    <MoreDetails/>
   </div>
 }
 

@@ -281,10 +281,19 @@ test "in any window, however it's scrolled, the sign shows just when a detail do
     _ = expect_true_sign(tab)
   }
 
-  // A search scrolls a phone's errand away upward.
   go_to_seat(tab, 2500)
   if expect_true_sign(tab) { tab.click(sign) }
   expect not expect_true_sign(tab)
+}
+
+test "when a search has scrolled a phone's errand away, the sign points up at it" {
+  tab = open_at_errand(2, 2)
+  tab.resize(320, 568)
+  tab.press("left")
+  expect expect_true_sign(tab) and tab.count(css(".more.below")) == 1
+  go_to_seat(tab, 2500)
+  expect expect_true_sign(tab) and tab.count(css(".more.above")) == 1
+  expect not tab.bounding_box(sign).overlaps(tab.bounding_box(css(".guest-card h2")))
 }
 
 type Hand = finger | mouse | keys

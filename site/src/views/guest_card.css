@@ -24,7 +24,8 @@ p { margin: 0 }
 }
 
 @media (max-width: 759px) {
-  .guest-card { flex: none; overflow: visible; padding-bottom: 48px }
+  /* A search scrolls here, and leaves room above for the sign that leads back to the errand. */
+  .guest-card { flex: none; overflow: visible; padding-bottom: 48px; scroll-margin-top: 1.5rem }
 
   /* The card may be scrolled out of sight, but what can be done with the guest stays at hand. */
   .choices {
