@@ -32,3 +32,8 @@ pub fn is_inside(inner: BoundingBox, outer: BoundingBox) -> Bool {
 pub fn is_in_window(tab: BrowserTab, box: BoundingBox) -> Bool {
   is_inside(box, tab.bounding_box(css("main")))
 }
+
+// The face and hair of the guest whom the player is talking to.
+pub fn chosen_head(tab: BrowserTab) -> List<BoundingBox> {
+  tab.bounding_boxes(css(".place.chosen :is(.skin, .hair)"))
+}
