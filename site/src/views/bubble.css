@@ -1,19 +1,24 @@
 .speech { position: absolute; inset-inline: 0; pointer-events: none; animation: speak 0.18s ease-out }
 .bubble, .tail { position: absolute; translate: -50%; background: #fff }
 
+/* The words shrink until they take at most three lines, and those fit the room that there is. */
 .bubble {
   bottom: 0;
   margin: 0;
-  padding: 9px 14px;
+  padding: min(9px, var(--room) * 0.07) 14px;
   border-radius: 12px;
   box-shadow: 0 3px 12px #3a2a2240;
-  font: 600 1.05rem/1.25 var(--font-heading);
+  font-family: var(--font-heading);
+  font-size: min(1.05rem, var(--room) / 4, 1100px / var(--letters));
+  font-weight: 600;
+  line-height: min(1.25em, var(--room) * 0.28);
   text-align: center;
   text-wrap: balance;
 }
 
 .tail { bottom: -6px; width: 13px; height: 13px; rotate: 45deg }
+.below .bubble { top: 0; bottom: auto }
 
 @keyframes speak {
-  from { opacity: 0; translate: 0 8px }
+  from { opacity: 0 }
 }

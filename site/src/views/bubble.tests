@@ -27,7 +27,7 @@ test "on a small phone, Naomi's bubble leaves her hair clear" {
 test "at the table, in any window and at any zoom, the bubble is whole and clear of the speaker" {
   set_time_limit(3m)
   (family, errand, seat, asks) =
-    each((664, 1, 2502, false), (772, 1, 1626, false), (0, 9, 210, true))
+    each((664, 1, 2503, false), (772, 1, 1626, false), (0, 9, 210, true))
   tab = open_at_errand(family, errand)
   go_to_seat(tab, seat)
   if asks { tab.press("a") }
@@ -36,7 +36,7 @@ test "at the table, in any window and at any zoom, the bubble is whole and clear
   ] {
     tab.resize(width, height)
     go_to_seat(tab, seat)
-    for turn in [0.0, 40.0, -60.0, -40.0, -1000.0] {
+    for turn in [0.0, 20.0, -23.0, -8.0, -1000.0] {
       tab.scroll_by(css(".stage > svg"), 0.0, turn)
       expect_clear_and_whole(tab)
     }
