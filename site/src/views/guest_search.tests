@@ -35,3 +35,27 @@ test "on a phone held sideways, a search ends with Naomi's whole head in the win
   expect tab.texts(css(".chosen .first-name")) == ["Naomi"]
   expect chosen_head(tab).all(part => is_in_window(tab, part))
 }
+
+type Way = search | directions | lineage | tree
+
+test "every way of walking to a guest ends with their head and their words in the window" {
+  set_time_limit(3m)
+  way = each(Way.all)
+  tab = open_at_errand(1, 1)
+  for (width, height) in [(844, 390), (932, 330), (667, 375), (568, 320), (320, 568)] {
+    tab.resize(width, height)
+    go_to_seat(tab, 2500)
+    tab.press(if way == :tree { "t" } else { "a" })
+    tab.scroll_by(css(".overview"), 0.0, 1000.0)
+    match way {
+      :search => go_to_seat(tab, 759)
+      :directions => tab.press_in(css(".said button"), "enter")
+      :lineage => tab.press_in(css(".ancestors button:first-child"), "enter")
+      :tree => tab.click("Walk over")
+    }
+
+    wait(200ms)
+    expect chosen_head(tab).all(part => is_in_window(tab, part))
+    expect is_in_window(tab, tab.bounding_box(css(".bubble")))
+  }
+}
