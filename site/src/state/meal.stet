@@ -9,6 +9,7 @@ import ../rules/progress { Progress }
 import ../rules/speech
 import ./party
 import ./talk
+import ./viewport
 
 data Saved { by_seed: Map<Int, Progress> = Map() }
 Saved is Json
@@ -78,7 +79,9 @@ pub fn hand_over() {
   target = @errand.target
   @last_offered = guest
   change(it => it.offer(guest, target))
-  if guest == target { talk.walk_to(guest) }
+
+  // Only the camera moves, since a low window has to stay scrolled to "Next errand".
+  if guest == target { viewport.fly_to(viewport.standing_at(party.reunion.seat(guest))) }
 }
 
 pub fn take_next_errand() {

@@ -28,8 +28,10 @@ pub live path: List<Id> = if @tie is some(tie) { tie.path() } else { [party.reun
 
 pub fn greet(id: Id) { @choice = Choice { seed: party.seed, guest: id } }
 
+// In a low window, the page may have been scrolled down past the faces.
 pub fn walk_to(id: Id) {
   greet(id)
+  Window.scroll_into_view("stage")
   viewport.fly_to(viewport.standing_at(party.reunion.seat(id)))
 }
 

@@ -8,11 +8,12 @@ import ./face { Avatar }
 pub view GuestSearch() {
   var typed = ""
 
-  // The focus leaves the field, which puts a phone's keyboard away and frees the shortcuts.
+  // The focus leaves the field, which puts a phone's keyboard away and frees the shortcuts. That
+  // scrolls the page, so it comes before the walk, which scrolls back to the faces.
   fn visit(guest: Id) {
     @typed = ""
-    talk.walk_to(guest)
     Window.focus("guest-card")
+    talk.walk_to(guest)
   }
 
   <Combobox

@@ -62,7 +62,7 @@ pub view Stage() {
     }
   }
 
-  <div class="stage">
+  <div id="stage" class="stage">
     <svg
       width={@frame.width}
       height={@frame.height}
