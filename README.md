@@ -5,7 +5,7 @@ A web page about a reunion of some 3,000 guests, from eight generations of one m
 It's written in Stet, whose pages are experimental, and has only been tried in Chromium.
 
     stet run --watch    # serves it at http://127.0.0.1:8080, with Node 22.15 or later
-    stet test           # runs the tests, some of them in Chromium
+    stet test           # runs the tests, the page's in Chromium
     stet prove          # proves the claims
     stet release        # writes the site to site/dist
 
@@ -34,9 +34,13 @@ It's written in Stet, whose pages are experimental, and has only been tried in C
 
 **An errand adds details until it describes just one guest.** It's proved that the target fits all of an errand's details, that nobody else does, that each detail rules somebody out, and that the target is never the player. It's proved that a guest fits a relation if any of their relationships has that name, and not otherwise. Whether a guest fits any other detail, and the words for it, are only tested, against a plain model. It's also only tested that the first detail is the closest relationship.
 
+**You can read every detail of an errand, or see that there are more and get to them.** In a window of at least 1024 by 640, an errand with up to six details after its relation shows whole. Wherever a detail is cut off, a **More details** button points toward it and scrolls there. This is only tested.
+
+**The guest's face is in view.** At the table, in windows down to 320 by 553, the bubble's words are whole, and it leaves the speaker's face and hair clear. If you zoom in until there's no room above the heads, it goes below them. A walk to a guest, as after a search, scrolls the table into view. Delivering a dish scrolls to **Next errand** instead. This is only tested.
+
 **Directions are true.** It's proved that the words and the arrow point to the side where the target sits, that everyone but the target suggests somebody, and that whoever they suggest is at most half as many steps from the target. The rest of the words are only tested, against the model, and so is that five questions are enough.
 
-**Only the target completes an errand.** It's proved that offering the dish completes an errand just when the guest is the target, and adds that errand's stars once. Asking the way and taking the next errand never touch the stars that have been earned, and no errand is skipped. The compiler checks that only the guest's card and the keys can make an offer. That it's just **Hand over** and its key that do is only tested. It's only tested that the page passes the right guest and target, that it saves the result, even with two tabs open, and how many stars an errand is worth.
+**Only the target completes an errand.** It's proved that offering the dish completes an errand just when the guest is the target, and adds that errand's stars once. Asking the way and taking the next errand never touch the stars that have been earned, and no errand is skipped. The compiler checks that only the guest's card and the keys can make an offer. That it's just **Hand over** and its key that do is only tested. It's only tested that the page passes the right guest and target, that it saves the result, even with two tabs open, and how many stars an errand is worth. Those tests offer the dish to guests who miss just one detail, have the target's full name or sit in the next seat.
 
 **Noses and hair are inherited.** It's proved, whatever the seed, that each child in the family has the nose, the hair color and the hair texture of one recorded parent or the other. Freckles, and the features that drift, are only tested.
 
@@ -46,17 +50,18 @@ Everything else is only tested: the rest of the making of the family, what guest
 
 The proofs are about calls that return, so they don't say that nothing panics. Those about lists of relationships and about directions also assume that `term`, `Tie.takes_detour` and `Reunion.tie` return.
 
-## Open questions
+## Settled by the owner
 
-- **Should blood always come before marriage?** Today the fewest steps win, so a fourth cousin who has married your third cousin says "I'm your third cousin's husband". Putting blood first would change the errands of existing links.
-- **Should each family have its own save?** Today they share one. If it's damaged, which takes an edit by hand or another version of the page, every family starts afresh, and the old text is kept under `meals.unread`. Separate saves would lose only the damaged family, but today's would have to be moved over.
+- "Closest" means the fewest steps, even where a marriage then comes before blood. The card lists the other ties.
+- The families share one save. If it's damaged, they all start afresh, and the old text is kept under `meals.unread`.
+- Each of the first eight dishes is meant for a set relation, and goes to another if the player has none.
+- Two guests may have the same full name.
 
 ## Where the brief was silent
 
-- A marriage counts as a step, so a man who has married his third cousin calls her his wife. It also means that someone's "closest" tie can be by marriage when there's a longer one by blood. The card lists the others.
+- A marriage counts as a step, so a man who has married his third cousin calls her his wife.
 - A chain that has a marriage in its middle, such as an uncle's wife's sister, doesn't count as a tie.
 - An errand for "your fourth cousin" counts everyone who is one, even if they're also something closer.
-- Each of the first eight dishes is meant for a set relation. If the player has none, it goes to any other. That happens to the tea in about one family in four, and to the gravy in one in 300.
 - Those who marry in have no recorded parents. Now and then third or more distant cousins marry, and some guests marry twice, which makes half relatives.
 - The first four generations attend as portraits, and talk like anyone else.
 
