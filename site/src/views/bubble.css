@@ -16,8 +16,9 @@
   text-wrap: balance;
 }
 
-.tail { bottom: -6px; width: 13px; height: 13px; rotate: 45deg }
+.tail { bottom: -6px; width: 13px; height: 13px; rotate: 45deg; clip-path: polygon(100% 0, 100% 100%, 0 100%) }
 .below .bubble { top: 0; bottom: auto }
+.below .tail { bottom: -7px; rotate: 225deg }
 
 @keyframes speak {
   from { opacity: 0 }
