@@ -81,7 +81,9 @@ pub fn hand_over() {
   change(it => it.offer(guest, target))
 
   // Only the camera moves, since a low window has to stay scrolled to "Next errand".
-  if guest == target { viewport.fly_to(viewport.standing_at(party.reunion.seat(guest))) }
+  if guest == target {
+    viewport.fly_to(viewport.standing_at(party.reunion.seat(guest)))
+  }
 }
 
 pub fn take_next_errand() {

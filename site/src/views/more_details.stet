@@ -41,7 +41,8 @@ fn find_cut(boxes: Map<Part, Rect>) -> Cut? {
   }
 }
 
-// It shows the whole card if that fits, or else all the details, or at least those that were hidden.
+// It shows the whole card if that fits, or else all the details, or at least those that were
+// hidden.
 fn scroll_toward(side: Side) {
   Window.scroll_into_view("errand")
   Window.scroll_into_view("details")
