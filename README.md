@@ -13,6 +13,8 @@ It's written in Stet, whose pages are experimental, and has only been tried in C
 
 - Drag the table to walk along it, and scroll or pinch to zoom. The strip below it jumps anywhere.
 - Tap a guest, and then **Ask the way** or **Hand over** the dish. An errand is worth three stars. Each wrong guest costs one, and so does every second question, down to one star.
+- **Family**, on any guest's card or your own, lists their parents, spouses, siblings and children, and walks to whichever you press. It's free.
+- Whoever takes a dish writes a note to a relative, which you may carry then, or later from **Notes**. You can't ask the way. A note is worth three stars. Each wrong guest costs one, and so does each of its two hints, the first time only, down to one star.
 - On the tree, color the branches by kinship, hair or noses, to watch a feature run down a family.
 - After eight errands there's a toast, and then as many more as you like.
 - `?` lists the keys. An address such as `?family=42` always leads to the same family, and the browser keeps your progress with each.
@@ -41,6 +43,14 @@ It's written in Stet, whose pages are experimental, and has only been tried in C
 **Directions are true.** It's proved that the words and the arrow point to the side where the target sits, that everyone but the target suggests somebody, and that whoever they suggest is at most half as many steps from the target. The rest of the words are only tested, against the model, and so is that five questions are enough.
 
 **Only the target completes an errand.** It's proved that offering the dish completes an errand just when the guest is the target, and adds that errand's stars once. Asking the way and taking the next errand never touch the stars that have been earned, and no errand is skipped. The compiler checks that only the guest's card and the keys can make an offer. That it's just **Hand over** and its key that do is only tested. It's only tested that the page passes the right guest and target, that it saves the result, even with two tabs open, and how many stars an errand is worth. Those tests offer the dish to guests who miss just one detail, have the target's full name or sit in the next seat.
+
+**A note describes just one guest, counting from its writer.** Successive errands' notes go 4, 5 and 6 steps. The reader is found among the guests that far from the writer, other than the player, who have the fewest marriages in their tie, by counting round them in seat order up to the writer's seat number.
+
+**Only the reader takes a note, and only once.**
+
+**Nothing done with a note changes an errand or its stars, and older saves lose nothing.**
+
+**Every family list, term and route agrees with the recorded parents and marriages.**
 
 **Noses and hair are inherited.** It's proved, whatever the seed, that each child in the family has the nose, the hair color and the hair texture of one recorded parent or the other. Freckles, and the features that drift, are only tested.
 
