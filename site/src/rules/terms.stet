@@ -34,7 +34,7 @@ fn through_one_person(family: Family, tie: Tie) -> Text {
   }
 }
 
-fn spouse_term(family: Family, of: Id, spouse: Id) -> Text {
+pub fn spouse_term(family: Family, of: Id, spouse: Id) -> Text {
   word = by_sex(family.people[spouse].sex, "wife", "husband")
   if family.are_still_married(of, spouse) { word } else { "former {word}" }
 }
