@@ -3,9 +3,11 @@ import icons { Icon }
 import widgets/tooltips
 import ./rules/progress { Progress }
 import ./state/commands
+import ./state/lookup
 import ./state/meal
 import ./state/party
 import ./views/errand_card { ErrandCard }
+import ./views/family_list { FamilyList }
 import ./views/finale { FinalToast }
 import ./views/guest_card { GuestCard }
 import ./views/guest_search { GuestSearch }
@@ -24,6 +26,7 @@ view Page() {
     <Overview/>
     <div class="cards"><ErrandCard/><GuestCard/></div>
     if meal.is_toasting { <FinalToast/> }
+    if lookup.open == :family { <FamilyList/> }
     if commands.is_help_open { <Help/> }
     <tooltips.Tooltips/>
   </main>

@@ -6,6 +6,7 @@ p { margin: 0 }
 .welcome { display: flex; align-items: center; gap: 24px; margin: auto; --avatar-size: 124px }
 .welcome h2 { margin-bottom: 8px; font-size: 1.45rem }
 .welcome p { line-height: 1.7 }
+.welcome button { margin-top: 6px }
 
 .about { display: flex; flex: 1; flex-direction: column; justify-content: space-between; gap: 8px; min-width: 0 }
 .relation { color: var(--wine); font: 700 1.2rem/1.3 var(--font-heading) }
@@ -33,12 +34,13 @@ p { margin: 0 }
     inset: auto 0 0;
     z-index: 2;
     flex-wrap: nowrap;
-    padding: 8px 12px;
+    gap: 4px;
+    padding: 8px;
     border-top: 1px solid var(--rule);
     background: var(--paper);
   }
 
-  .choices button { flex: auto; padding-inline: 8px; line-height: 1.1; white-space: normal }
+  .choices button { flex: auto; padding-inline: 4px; line-height: 1.1; white-space: normal }
   .choices :global(svg) { display: none }
   .welcome { gap: 14px; --avatar-size: 64px }
   .welcome h2 { font-size: 1.1rem }

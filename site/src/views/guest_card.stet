@@ -2,6 +2,7 @@
 import icons { Icon }
 import ../rules/kinship { Tie }
 import ../rules/speech
+import ../state/lookup
 import ../state/meal
 import ../state/party
 import ../state/talk
@@ -25,6 +26,7 @@ view Welcome() {
       <p><b>"Tap any guest,"</b> " and they'll tell you exactly how you're related."</p>
       <p><b>"Drag the table"</b> " to walk along it."</p>
       <p><b>"Zoom out"</b> " to lift the family tree above the plates."</p>
+      <FamilyButton/>
     </div>
   </div>
 }
@@ -62,6 +64,7 @@ view Guest(tie: Tie) {
         </button>
       }
 
+      <FamilyButton/>
       <TreeButton/>
     </div>
   </div>
@@ -69,6 +72,10 @@ view Guest(tie: Tie) {
     <Lineage tie={tie}/>
     <p class="looks">{speech.looks_in_words(party.reunion, @id)}</p>
   </div>
+}
+
+view FamilyButton() {
+  <button on.click={lookup.show(:family)}><Icon name={icons.users}/>"Family"</button>
 }
 
 view TreeButton() {
