@@ -103,6 +103,11 @@ pub fn suspects(reunion: Reunion, clues: [Clue]) -> List<Id> {
   reunion.family.ids().filter(guest => clues.all(clue => fits(reunion, guest, clue)))
 }
 
+// Who's left after each of the clues in turn.
+pub fn narrowing(reunion: Reunion, clues: [Clue]) -> List<List<Id>> {
+  List.filled_by(clues.size, last => suspects(reunion, clues[..last + 1]))
+}
+
 // What can be told about a guest by looking at them.
 pub fn appearance(reunion: Reunion, guest: Id) -> List<Clue> {
   person = reunion.person(guest)

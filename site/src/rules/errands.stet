@@ -69,7 +69,7 @@ fn nearest_few(reunion: Reunion, guests: [Id]) -> List<Id> {
 
 // The relation always comes first. A crowded errand gets as far as naming a grandparent, which
 // says where along the table to look.
-fn details(reunion: Reunion, target: Id, edit rng: Rng) -> List<Clue> {
+pub fn details(reunion: Reunion, target: Id, edit rng: Rng) -> List<Clue> {
   var found = clues.appearance(reunion, target)
   rng.shuffle(edit found)
   if grandparent(reunion, target) is some(elder) {

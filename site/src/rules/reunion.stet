@@ -50,6 +50,15 @@ pub fn Reunion.new(take family: Family, player: Id, seed: Int = 0) -> Reunion {
   Reunion { seed, seating: seating.arrange(family, player), family, player, relations }
 }
 
+// The same table with a guest in the player's part, so that every relation counts from them.
+pub fn Reunion.seen_by(self, guest: Id) -> Reunion {
+  claim result.player == guest
+  claim identical(result.family, @family) and identical(result.seating, @seating)
+
+  relations = List.filled_by(@size(), id => relations_to(@family, guest, id))
+  Reunion { seed: @seed, family: @family, seating: @seating, player: guest, relations }
+}
+
 fn relations_to(family: Family, player: Id, guest: Id) -> List<Text> {
   claim names_every_relationship(family, player, guest, result)
 
