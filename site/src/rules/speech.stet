@@ -3,8 +3,9 @@ import ./clues
 import ./errands { Dish, Errand }
 import ./family { Id }
 import ./kinship { Tie }
+import ./notes { Note }
 import ./reunion { Reunion }
-import ./terms { blood_term }
+import ./terms { blood_term, her_or_his, spouse_term }
 
 const openings: List<Text> = [
   "Hello there!", "There you are!", "Look who it is!", "Well, well!", "What a day!",
@@ -88,8 +89,46 @@ pub fn refusal(reunion: Reunion, guest: Id, errand: Errand) -> Text {
     else panic("only the target fits every clue")
   match missed {
     :relation(term) => "I'm your {reunion.term(reunion.player, guest)}, and that's for your {term}."
-    else => "Close, but that's for someone who {clues.words(missed)}."
+    else => near_miss(missed)
   }
+}
+
+pub fn note_refusal(reunion: Reunion, guest: Id, note: Note) -> Text {
+  missed = note.fitting.find_where(left => not left.has(guest))
+    else panic("only the reader fits every clue")
+  writer = reunion.person(note.writer)
+  match note.clues[missed] {
+    :relation(term) => "I'm {writer.name}'s {reunion.term(note.writer, guest)}, "
+      + "and that's for {her_or_his(writer.sex)} {term}."
+    else => near_miss(note.clues[missed])
+  }
+}
+
+fn near_miss(detail: clues.Clue) -> Text {
+  "Close, but that's for someone who {clues.words(detail)}."
+}
+
+// Spells out the way along a tie, as in "From Cole: to his wife, up 2 generations."
+pub fn route(reunion: Reunion, tie: Tie) -> Text {
+  start = reunion.person(tie.from)
+  var parts = List<Text>()
+  if tie.up[0] != tie.from {
+    parts.push("to {her_or_his(start.sex)} {spouse_term(reunion.family, tie.from, tie.up[0])}")
+  }
+
+  if tie.up.size > 1 { parts.push("up {generations_along(tie.up)}") }
+  if tie.down.size > 1 { parts.push("down {generations_along(tie.down)}") }
+  if tie.down[0] != tie.to {
+    parts.push("to a {spouse_term(reunion.family, tie.down[0], tie.to)}")
+  }
+
+  "From {start.name}: {parts.join(", ")}."
+}
+
+fn generations_along(line: [Id]) -> Text { (line.size - 1).with_noun("generation", "generations") }
+
+pub fn note_thanks(reunion: Reunion, note: Note) -> Text {
+  "A note from {reunion.person(note.writer).name}! How did you ever find me?"
 }
 
 pub table thanks(dish: Dish) -> Str {

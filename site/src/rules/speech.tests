@@ -105,3 +105,74 @@ test "in a whole family, a guest says truly what the shared ancestor is to each 
     expect explanation(party, tie) == expected
   }
 }
+
+fn way(from: Str, to: Str) -> Text {
+  party = seen_by("Nell")
+  route(party, party.tie(named(party.family, from), named(party.family, to)))
+}
+
+test way {
+  "Zoe", "Wren" => "From Zoe: up 3 generations, down 2 generations."
+  "Eve", "Ada"  => "From Eve: up 3 generations."
+  "Ada", "Lou"  => "From Ada: down 2 generations, to a wife."
+  "Sam", "Abe"  => "From Sam: to his wife, up 1 generation, down 2 generations, to a husband."
+  "Ada", "Wren" => "From Ada: to her former husband, down 2 generations."
+  "Wren", "Ada" => "From Wren: up 2 generations, to a former wife."
+}
+
+// Everyone whom one part of a route leads to, going by its words and the records alone.
+fn follow(family: Family, starts: [Id], part: Str) -> List<Id> {
+  words = part.split(' ').list()
+  if words[0] == "to" {
+    return starts.flat_map(id => family.spouses[id].filter(spouse => {
+      has_ended = family.spouses[id].last() != spouse or family.spouses[spouse].last() != id
+      words.has("former") == has_ended
+        and words.has("wife") == (family.people[spouse].sex == :female)
+    }))
+  }
+
+  var reached: List<Id> = starts
+  for _ in 0..(words[1].to_int() else panic("{part} has no number")) {
+    reached = family.ids().filter(next => reached.any(id => if words[0] == "up" {
+      family.is_parent(next, id)
+    } else {
+      family.is_parent(id, next)
+    }))
+  }
+
+  reached
+}
+
+test "following a note's route through the records leads to its reader" {
+  set_time_limit(2m)
+  party = generate(each(1, 22, 74))
+  for number in 0..24 {
+    note = notes.note(party, number) else panic("there's no note")
+    said =
+      route(party, note.tie).replace("From {party.person(note.writer).name}: ", "").replace(".", "")
+    var reached: List<Id> = [note.writer]
+    for part in said.split_text(", ") { reached = follow(party.family, reached, part) }
+    expect reached.has(note.reader)
+  }
+}
+
+test "a wrong guest says what they are to the writer, or if they have the relation, what they miss" {
+  set_time_limit(2m)
+  party = generate(each(2, 22))
+  for number in 0..6 {
+    note = notes.note(party, number) else panic("there's no note")
+    (writer, term) = (party.person(note.writer), party.term(note.writer, note.reader))
+    ending = "and that's for {if writer.sex == :male { "his" } else { "her" }} {term}."
+    for guest, model in relatives_of(party.family, note.writer) {
+      if [note.reader, note.writer, party.player].has(guest) { continue }
+      said = note_refusal(party, guest, note)
+      if model.any(relation => relation.words == term) {
+        missed = note.clues[1..].first_where(clue => not clues.fits(party, guest, clue))
+          else panic("a second guest fits the note")
+        expect said == "Close, but that's for someone who {clues.words(missed)}."
+      } else {
+        expect closest_words(model).any(words => said == "I'm {writer.name}'s {words}, {ending}")
+      }
+    }
+  }
+}

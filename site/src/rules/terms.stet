@@ -98,3 +98,5 @@ fn small_number(number: Int) -> Text { numbers[number] }
 pub fn by_sex(sex: Sex, female: Str, male: Str) -> Text {
   if sex == :female { female } else { male }
 }
+
+pub fn her_or_his(sex: Sex) -> Text { by_sex(sex, "her", "his") }
