@@ -2,10 +2,13 @@
 import icons { Icon }
 import widgets/tooltips
 import ./rules/progress { Progress }
+import ./rules/satchel { Satchel }
 import ./state/commands
+import ./state/hand
 import ./state/lookup
 import ./state/meal
 import ./state/party
+import ./state/post
 import ./views/errand_card { ErrandCard }
 import ./views/family_list { FamilyList }
 import ./views/finale { FinalToast }
@@ -15,9 +18,12 @@ import ./views/help { Help }
 import ./views/overview { Overview }
 import ./views/stage { Stage }
 
-// Nothing but the guest's card and the keys can complete an errand.
+// Nothing but the guest's card and the keys can complete an errand or deliver a note.
 claim never uses Progress.offer except [meal.hand_over]
-claim never uses meal.hand_over except [GuestCard, commands.hear]
+claim never uses Satchel.offer except [post.hand_over]
+claim never uses meal.hand_over except [hand.hand_over]
+claim never uses post.hand_over except [hand.hand_over]
+claim never uses hand.hand_over except [GuestCard, commands.hear]
 
 view Page() {
   <main class="reunion light" key={party.seed} on.keydown={commands.hear(event)}>

@@ -24,6 +24,8 @@ pub fn note(reunion: Reunion, number: Size) -> Note? {
       and describes_just_its_reader(reunion, found)
   }
 
+  claim (result is not none) == has_note(reunion, number)
+
   // Neither of these can be offered a note, so it could never be delivered.
   claim if result is some(found) {
     found.reader != reunion.player and found.reader != found.writer
@@ -48,6 +50,12 @@ pub fn note(reunion: Reunion, number: Size) -> Note? {
     clues: list,
     fitting: clues.narrowing(outlook, list),
   }
+}
+
+// This is far quicker than writing the note.
+pub fn has_note(reunion: Reunion, number: Size) -> Bool {
+  writer = errands.errand(reunion, number).target
+  reunion.family.ids().any(guest => may_read(reunion, writer, guest, steps_for(number)))
 }
 
 spec fn describes_just_its_reader(reunion: Reunion, found: Note) -> Bool {

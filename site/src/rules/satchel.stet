@@ -19,6 +19,8 @@ pub type Trip {
 
 pub Trip is Json
 
+pub fn Trip.new() -> Trip { Trip {} }
+
 // Each wrong guest and each hint costs a star. Getting there is worth one.
 pub fn Trip.stars(self) -> Stars {
   hints = (if @is_spelled_out { 1 } else { 0 }) + (if @marks == :unused { 0 } else { 1 })
@@ -36,7 +38,7 @@ pub Satchel is Json
 
 pub fn Satchel.new() -> Satchel { Satchel {} }
 
-pub fn Satchel.trip(self, number: Size) -> Trip { @trips.get(number) else Trip {} }
+pub fn Satchel.trip(self, number: Size) -> Trip { @trips.get(number) else Trip() }
 
 pub fn Satchel.pick_up(edit self, number: Size) {
   claim @in_hand == if @trip(number).is_delivered { old @in_hand } else { some(number) }

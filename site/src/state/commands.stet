@@ -1,13 +1,23 @@
 // Everything that can be done from the keyboard.
 import widgets/shortcuts { Command }
 import ../rules/chart
+import ./hand
 import ./lookup
-import ./meal
 import ./party
 import ./talk
 import ./viewport
 
-pub type Action = step(Int) | pan(F64) | zoom(F64) | tree | home | ask | hand_over | look_up(lookup.Lookup) | search | help
+pub type Action =
+  | step(Int)
+  | pan(F64)
+  | zoom(F64)
+  | tree
+  | home
+  | ask
+  | hand_over
+  | look_up(lookup.Lookup)
+  | search
+  | help
 
 pub const all: List<Command<Action>> = [
   Command { id: :step(-1), label: "Greet the guest to the left", keys: "left" },
@@ -19,7 +29,7 @@ pub const all: List<Command<Action>> = [
   Command { id: :tree, label: "Switch between table and tree", keys: "t" },
   Command { id: :home, label: "Go back to your seat", keys: "h" },
   Command { id: :ask, label: "Ask the way", keys: "a" },
-  Command { id: :hand_over, label: "Hand over the dish", keys: "g" },
+  Command { id: :hand_over, label: "Hand over the dish or note", keys: "g" },
   Command { id: :look_up(:family), label: "List the guest's family", keys: "f" },
   Command { id: :search, label: "Find a guest", keys: "/" },
   Command { id: :help, label: "Open this help", keys: "?" },
@@ -42,8 +52,8 @@ fn run(command: Action) {
     :zoom(factor) => viewport.zoom(factor, viewport.frame.width / 2.0)
     :tree => talk.switch_view()
     :home => viewport.go_home()
-    :ask => meal.ask_the_way()
-    :hand_over => meal.hand_over()
+    :ask => hand.ask_the_way()
+    :hand_over => hand.hand_over()
     :look_up(list) => lookup.show(list)
     :search => Window.focus("search")
     :help => open_help()

@@ -8,7 +8,7 @@ import ../rules/family { Id }
 import ../rules/progress { Progress }
 import ../rules/speech
 import ./party
-import ./talk
+import ./talk { Reply }
 import ./viewport
 
 data Saved { by_seed: Map<Int, Progress> = Map() }
@@ -29,9 +29,6 @@ fn change(step: pure fn(edit Progress)) {
   })
 }
 
-// A guest has a short line for the bubble, a longer one for the card, and maybe someone to suggest.
-pub data Reply { call: Text, words: Text, next: Id? = none }
-
 // This follows from what's saved, so a guest who's visited again remembers what they were asked.
 pub fn reply_of(guest: Id) -> Reply {
   if is_served(guest) {
@@ -45,17 +42,10 @@ pub fn reply_of(guest: Id) -> Reply {
   }
 
   if not @progress.is_delivered() and @progress.refused.has(guest) and guest != @errand.target {
-    return Reply {
-      call: "That's not for me!",
-      words: speech.refusal(party.reunion, guest, @errand),
-    }
+    return talk.refusal(speech.refusal(party.reunion, guest, @errand))
   }
 
-  tie = party.reunion.tie(party.reunion.player, guest)
-  Reply {
-    call: speech.greeting(party.reunion, guest),
-    words: speech.explanation(party.reunion, tie),
-  }
+  talk.greeting_of(guest)
 }
 
 // A guest who has both given directions and refused the dish repeats the directions, unless that
@@ -96,7 +86,6 @@ pub live candidates = clues.suspects(party.reunion, @errand.clues[..1])
 
 var marking: errands.Errand? = none
 pub live is_marking = @marking == @errand and not @progress.is_delivered()
-pub live marked = Set.of(if @is_marking { @candidates } else { List<Id>() })
 
 pub fn toggle_marks() {
   if @is_marking {

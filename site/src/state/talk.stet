@@ -3,6 +3,7 @@ import ../rules/camera { Camera }
 import ../rules/chart { position }
 import ../rules/family { Id }
 import ../rules/kinship { Tie }
+import ../rules/speech
 import ./party
 import ./viewport
 
@@ -27,6 +28,18 @@ pub live tie: Tie? = @guest.map(id => party.reunion.tie(party.reunion.player, id
 pub live path: List<Id> = if @tie is some(tie) { tie.path() } else { [party.reunion.player] }
 
 pub fn greet(id: Id) { @choice = Choice { seed: party.seed, guest: id } }
+
+// A guest has a short line for the bubble, a longer one for the card, and maybe someone to suggest.
+pub data Reply { call: Text, words: Text, next: Id? = none }
+
+pub fn greeting_of(id: Id) -> Reply {
+  Reply {
+    call: speech.greeting(party.reunion, id),
+    words: speech.explanation(party.reunion, party.reunion.tie(party.reunion.player, id)),
+  }
+}
+
+pub fn refusal(words: Text) -> Reply { Reply { call: "That's not for me!", words } }
 
 // In a low window, the page may have been scrolled down past the faces.
 pub fn walk_to(id: Id) {

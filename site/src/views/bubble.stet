@@ -1,7 +1,7 @@
 // What a guest is saying. The card says it too, so a screen reader can skip this.
 import ../rules/chart { position }
 import ../rules/family { Id }
-import ../state/meal
+import ../state/hand
 import ../state/party
 import ../state/viewport
 
@@ -15,7 +15,7 @@ const head_height = 134.0
 const least_room = 56.0
 
 pub view Bubble(guest: Id) {
-  live words = meal.reply_of(guest).call
+  live words = hand.reply_of(guest).call
   live x = viewport.camera.x_of(position(party.reunion, guest), viewport.frame)
   live margin = min(bubble_width + 12.0, viewport.frame.width) / 2.0
   live middle = @x.clamp(@margin, viewport.frame.width - @margin)

@@ -1,5 +1,5 @@
 .dish-icon { flex: none; width: var(--dish-size, 56px); height: var(--dish-size, 56px) }
-.dish { stroke: #5a3f2e; stroke-width: 1.3; stroke-linecap: round; stroke-linejoin: round }
+.dish, .envelope { stroke: #5a3f2e; stroke-width: 1.3; stroke-linecap: round; stroke-linejoin: round }
 .line, .light, .steam, .glaze, .stems, .jam { fill: none }
 .light { stroke: #fff8e6; stroke-width: 2.8 }
 .steam { stroke: #b9a98f; stroke-width: 2 }

@@ -1,8 +1,20 @@
-// The dishes. Each stands on the origin, and is about 50 wide and 45 high.
+// The dishes, and a note. Each stands on the origin, and is about 50 wide and 45 high.
 import ../rules/errands { Dish }
 
 pub view DishIcon(dish: Dish) {
   <svg class="dish-icon" viewBox="-30 -52 60 56" aria-hidden="true"><Drawing dish={dish}/></svg>
+}
+
+pub view NoteIcon() {
+  <svg class="dish-icon" viewBox="-30 -44 60 56" aria-hidden="true"><Envelope/></svg>
+}
+
+pub view Envelope() {
+  <g class="envelope">
+    <rect fill="#fff8e6" x="-24" y="-32" width="48" height="32" rx="2"/>
+    <path class="line" d="M-23-31L0-13L23-31M-23-1L-7-18M23-1L7-18"/>
+    <circle fill="#c4343c" cy="-14" r="5"/>
+  </g>
 }
 
 pub view Drawing(dish: Dish) {

@@ -24,7 +24,13 @@ h2 b { color: var(--wine) }
 .count { display: flex; flex-wrap: wrap; align-items: baseline; gap: 0 6px; color: var(--faded-ink); font-size: 0.85rem }
 .count button { font-size: inherit }
 .delivered h2 { color: var(--teal); font-size: 1.5rem; font-weight: 700 }
-.primary { flex: none; align-self: flex-end; margin-top: auto }
+footer { display: flex; flex: none; flex-wrap: wrap; gap: 6px; margin-top: auto }
+.onward { margin-left: auto }
+
+.note { outline: none; --dish-size: 40px }
+.note h2 button { font: inherit }
+.note header button { margin: 0 14px 0 auto; font-size: 0.85rem; line-height: 1.3 }
+.note.delivered .order p { font-size: 0.9rem; line-height: 1.25 }
 
 .details { display: flex; flex-wrap: wrap; align-items: baseline; gap: 3px 4px; outline: none }
 .details p { margin-right: 2px; font: italic 1rem var(--font-heading) }

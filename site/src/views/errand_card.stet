@@ -1,12 +1,25 @@
-// The note that says what to carry, and to whom.
-import ../rules/clues
+// The card that says what to carry, and to whom. A note in hand takes the errand's place on it.
+import ../rules/clues { Clue }
 import ../rules/errands { Dish }
+import ../rules/family { Id }
+import ../rules/notes { Note }
+import ../rules/terms
 import ../state/meal
 import ../state/party
-import ./dishes { DishIcon }
+import ../state/post
+import ../state/talk
+import ./dishes { DishIcon, NoteIcon }
 import ./more_details { MoreDetails }
 
 pub view ErrandCard() {
+  if post.note is some(note) and post.number is some(number) {
+    <NoteInHand note={note} number={number + 1} key={number}/>
+  } else {
+    <Errand/>
+  }
+}
+
+view Errand() {
   live number = meal.progress.errand + 1
   live is_delivered = meal.progress.is_delivered()
 
@@ -22,14 +35,13 @@ pub view ErrandCard() {
       <DishIcon dish={meal.errand.dish}/>
       if @is_delivered { <Delivered/> } else { <Order/> }
     </div>
-    if meal.is_meal_over {
-      <button class="primary" autofocus on.click={meal.stand_for_toast()}>
-        "Stand for the toast"
-      </button>
-    } else if @is_delivered {
-      <button class="primary" autofocus on.click={meal.take_next_errand()}>"Next errand"</button>
+    if @is_delivered {
+      <WhatNext/>
     } else if meal.errand.clues.size > 1 {
-      <Details/>
+      <Details
+        list={meal.errand.clues}
+        fitting={clues.narrowing(party.reunion, meal.errand.clues)}
+      />
     }
   </section>
 }
@@ -54,18 +66,14 @@ view Order() {
 }
 
 // Beside each detail is the number of guests who still fit, which ends at one.
-view Details() {
-  live list = meal.errand.clues
-
+view Details(list: List<Clue>, fitting: List<List<Id>>) {
   <div id="details" class="details" tabindex="-1">
     <p id="details-start">"It's the one who"</p>
     <ol>
-      for i in 1..@list.size {
-        <li id={if i == @list.size - 1 { "details-end" } else { none }}>
-          "{clues.words(@list[i])} "
-          <span data-tip="How many guests still fit">
-            "{clues.suspects(party.reunion, @list[..i + 1]).size} left"
-          </span>
+      for i in 1..list.size {
+        <li id={if i == list.size - 1 { "details-end" } else { none }}>
+          "{clues.words(list[i])} "
+          <span data-tip="How many guests still fit">"{fitting[i].size} left"</span>
         </li>
       }
     </ol>
@@ -85,13 +93,101 @@ view Delivered() {
   </div>
 }
 
-pub view Stars(count: Int) {
-  <span
-    class="stars"
-    role="img"
-    aria-label="{count} of 3 stars"
-    data-tip="Each wrong guest costs a star, and so does every second question."
+view WhatNext() {
+  live number = meal.progress.errand
+
+  <footer>
+    if notes.has_note(party.reunion, @number) and not post.satchel.trip(@number).is_delivered {
+      <button on.click={post.pick_up(@number)}>
+        "Carry {party.reunion.person(meal.errand.target).name}'s note"
+      </button>
+    }
+
+    if meal.is_meal_over {
+      <button class="primary onward" autofocus on.click={meal.stand_for_toast()}>
+        "Stand for the toast"
+      </button>
+    } else {
+      <button class="primary onward" autofocus on.click={meal.take_next_errand()}>
+        "Next errand"
+      </button>
+    }
+  </footer>
+}
+
+view NoteInHand(note: Note, number: Int) {
+  live is_delivered = post.trip.is_delivered
+
+  <section
+    id="errand"
+    class="errand note"
+    class.delivered={@is_delivered}
+    aria-label="Note"
+    tabindex="-1"
   >
+    <header>
+      <p class="number">"Note {number}"</p>
+      if not @is_delivered {
+        <button class="link" on.click={post.put_down()}>"Put it down"</button>
+      }
+      <NoteStars count={post.trip.stars()}/>
+    </header>
+    <div class="order" aria-live="polite">
+      <NoteIcon/>
+      if @is_delivered { <NoteDelivered note={note}/> } else { <Address note={note}/> }
+    </div>
+    if @is_delivered {
+      <footer>
+        <button class="primary" autofocus on.click={post.put_down()}>"Back to the errand"</button>
+      </footer>
+    } else {
+      <Leads note={note}/>
+    }
+  </section>
+}
+
+view Address(note: Note) {
+  live writer = party.reunion.person(note.writer)
+
+  <h2>
+    "Take "
+    <button class="link" on.click={talk.walk_to(note.writer)}>{@writer.full_name()}</button>
+    "'s note to {terms.her_or_his(@writer.sex)} "
+    if note.clues[0] is :relation(term) { <b>{term}</b> }
+  </h2>
+}
+
+view Leads(note: Note) {
+  live count = note.fitting[0].size
+  live they = terms.by_sex(party.reunion.person(note.writer).sex, "She", "He")
+
+  <p class="count">
+    <span>
+      if @count == 1 { "{@they} has just one." } else { "{@they} has {@count}." }
+    </span>
+  </p>
+  if note.clues.size > 1 { <Details list={note.clues} fitting={note.fitting}/> }
+}
+
+view NoteDelivered(note: Note) {
+  <div>
+    <h2>"Delivered!"</h2>
+    <p>
+      "{party.reunion.person(note.reader).full_name()}, {party.reunion.person(note.writer).name}'s "
+      "{terms.term(party.reunion.family, note.tie)}, has the note."
+    </p>
+  </div>
+}
+
+pub view NoteStars(count: Int) {
+  <Stars count={count} tip="Each wrong guest costs a star, and so does each hint."/>
+}
+
+pub view Stars(
+  count: Int,
+  tip: Str = "Each wrong guest costs a star, and so does every second question.",
+) {
+  <span class="stars" role="img" aria-label="{count} of 3 stars" data-tip={tip}>
     for star in 1..=3 { <span class.lost={star > count}>"★"</span> }
   </span>
 }

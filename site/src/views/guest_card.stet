@@ -2,9 +2,11 @@
 import icons { Icon }
 import ../rules/kinship { Tie }
 import ../rules/speech
+import ../state/hand
 import ../state/lookup
 import ../state/meal
 import ../state/party
+import ../state/post
 import ../state/talk
 import ../state/viewport
 import ./face { Avatar }
@@ -33,7 +35,7 @@ view Welcome() {
 
 view Guest(tie: Tie) {
   live id = tie.to
-  live reply = meal.reply_of(@id)
+  live reply = hand.reply_of(@id)
   live others = speech.other_relations(party.reunion, @id)
 
   <div class="about">
@@ -57,9 +59,11 @@ view Guest(tie: Tie) {
       </p>
     </div>
     <div class="choices">
-      if not meal.progress.is_delivered() {
-        <button on.click={meal.ask_the_way()}><Icon name={icons.signpost}/>"Ask the way"</button>
-        <button class="primary" on.click={meal.hand_over()}>
+      if post.can_offer(@id) {
+        <button class="primary" on.click={hand.hand_over()}>"Hand over the note"</button>
+      } else if not hand.has_note and not meal.progress.is_delivered() {
+        <button on.click={hand.ask_the_way()}><Icon name={icons.signpost}/>"Ask the way"</button>
+        <button class="primary" on.click={hand.hand_over()}>
           "Hand over the {meal.errand.dish.name}"
         </button>
       }

@@ -37,3 +37,12 @@ pub fn is_in_window(tab: BrowserTab, box: BoundingBox) -> Bool {
 pub fn chosen_head(tab: BrowserTab) -> List<BoundingBox> {
   tab.bounding_boxes(css(".place.chosen :is(.skin, .hair)"))
 }
+
+// The note that came with a dish is in hand, and by default the errand after that one is waiting.
+pub fn open_with_note(family: Int, number: Int, errand: Int? = none) -> BrowserTab {
+  tab = open_at_errand(family, errand else (number + 1))
+  tab.store(:local, "notes", "\{\"by_seed\":[[{family},\{\"in_hand\":{number - 1}}]]}")
+  tab
+}
+
+pub fn card_stars(tab: BrowserTab) -> Int { tab.count(css(".errand .stars > :not(.lost)")) }

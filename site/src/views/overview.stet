@@ -4,8 +4,8 @@ import extra/zoomable/buttons { Buttons }
 import ../rules/camera { middle_of }
 import ../rules/chart
 import ../rules/family { Id }
+import ../state/hand
 import ../state/lens
-import ../state/meal
 import ../state/party
 import ../state/talk
 import ../state/viewport
@@ -42,7 +42,7 @@ view Strip() {
         <path class="band {lens.lens.name}-{shade}" d={bands(shade)}/>
       }
 
-      if meal.is_marking { <path class="ticks" d={ticks(meal.candidates)}/> }
+      if not hand.marked.is_empty() { <path class="ticks" d={ticks(hand.marked)}/> }
     </svg>
     <div
       class="window"

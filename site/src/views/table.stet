@@ -2,6 +2,7 @@
 import ../rules/camera { middle_of }
 import ../rules/family { Id, Person }
 import ../rules/seating { Seat }
+import ../state/hand
 import ../state/meal
 import ../state/party
 import ../state/talk
@@ -48,7 +49,7 @@ view Place(seat: Seat, on.press: Id) {
   <g
     class="place guest"
     class.chosen={@is_chosen}
-    class.marked={meal.marked.has(@id)}
+    class.marked={hand.marked.has(@id)}
     transform="translate({seat * 100 + 50} 0)"
     role="button"
     tabindex="-1"

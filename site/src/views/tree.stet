@@ -2,8 +2,8 @@
 import ../rules/chart { Branch, Household }
 import ../rules/family { Id, generation_count }
 import ../rules/kinship { Tie }
+import ../state/hand
 import ../state/lens { Lens }
-import ../state/meal
 import ../state/party
 import ../state/talk
 import ../state/viewport
@@ -38,7 +38,7 @@ pub view Tree(on.press: Id) {
     <g transform="translate({x_of(0.0)} {@top_y}) scale({viewport.camera.scale} {@row_gap})">
       <Branches/>
       if talk.tie is some(tie) { <Route tie={tie}/> }
-      if meal.is_marking { <Marks/> }
+      if not hand.marked.is_empty() { <Marks/> }
     </g>
     for household in @shown {
       <Faces household={household} on.press={on.press(value)}/>
@@ -89,7 +89,7 @@ view Route(tie: Tie) {
 }
 
 view Marks() {
-  live dots = meal.candidates
+  live dots = hand.marked
     .map(id => "M{chart.position(party.reunion, id)} {party.reunion.person(id).generation}v.001")
     .join("")
 
@@ -152,7 +152,7 @@ view Face(id: Id) {
     }
   >
     <g transform="scale({@face_size / 100.0})">
-      if meal.marked.has(id) { <circle class="glow" r="66"/> }
+      if hand.marked.has(id) { <circle class="glow" r="66"/> }
       <Cameo person={@person}/>
       <circle class="ring" r="50"/>
     </g>

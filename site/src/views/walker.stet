@@ -1,14 +1,20 @@
-// The player, who carries the dish along the near side of the table.
+// The player, who carries a dish or a note along the near side of the table.
 import math { pi }
+import ../state/hand
 import ../state/meal
 import ../state/party
+import ../state/post
 import ../state/viewport
-import ./dishes { Drawing }
+import ./dishes { Drawing, Envelope }
 import ./face { Bust }
 
 pub view Walker() {
   live player = party.reunion.person(party.reunion.player)
-  live is_empty_handed = meal.progress.is_delivered()
+  live is_empty_handed = if hand.has_note {
+    post.trip.is_delivered
+  } else {
+    meal.progress.is_delivered()
+  }
 
   // She takes a step for each seat that she passes, and ducks out of sight as the tree rises.
   live stride = ((viewport.camera.center - 0.5) * pi).sin()
@@ -27,7 +33,9 @@ pub view Walker() {
     <path class="hand complexion" style.--tone="{@player.looks.skin}%" d="M60 35h7"/>
     <rect class="tray" x="32" y="27" width="66" height="4" rx="2"/>
     if not @is_empty_handed {
-      <g transform="translate(65 27)"><Drawing dish={meal.errand.dish}/></g>
+      <g transform="translate(65 27)">
+        if hand.has_note { <Envelope/> } else { <Drawing dish={meal.errand.dish}/> }
+      </g>
     }
   </g>
 }

@@ -1,0 +1,123 @@
+// The proofs stop at the rules, so these play notes on the page.
+import test_tabs { BrowserTab, css }
+import ../views/helpers { card_stars, go_to_seat, open_at_errand, open_with_note }
+
+with test_tabs
+
+fn offer(tab: BrowserTab, seat_number: Int) {
+  go_to_seat(tab, seat_number)
+  tab.click("Hand over the note")
+}
+
+fn heading(tab: BrowserTab) -> Text { tab.texts(css(".errand h2")).join("") }
+fn reply(tab: BrowserTab) -> Text { tab.texts(css(".reply")).join("") }
+fn saved(tab: BrowserTab, key: Str) -> Text? { tab.stored(:local, key) }
+
+test "Liam's note goes to Cecily, with no directions, and just once" {
+  set_time_limit(2m)
+  tab = open_at_errand(1, 1)
+  go_to_seat(tab, 2121)
+  tab.click("Hand over the bread")
+  tab.click("Carry Liam's note")
+  expect heading(tab) == "Take Liam Mensah's note to his great-great-grandmother"
+  expect tab.is_visible("He has just one.") and tab.count(css(".details")) == 0
+  expect tab.count(css(".walker .envelope")) == 1
+
+  expect not tab.is_visible("Hand over the note")
+  tab.press("g")
+  expect tab.has_text(css(".bubble"), "I'm your first cousin.")
+
+  go_to_seat(tab, 2123)
+  tab.press("a")
+  expect not tab.is_visible("Ask the way") and reply(tab) == "“You're my daughter.”"
+  tab.click(css(".errand h2 button"))
+  expect tab.texts(css(".chosen .seat-number")) == ["2,121"]
+
+  offer(tab, 2109)
+  expect tab.is_visible("Cecily Underhill, Liam's great-great-grandmother, has the note.")
+  expect card_stars(tab) == 3 and tab.count(css(".walker .envelope")) == 0
+  tab.press("enter")
+  expect tab.is_visible("Next errand") and not tab.is_visible("Carry Liam's note")
+}
+
+test "Leo's note is for Ian, and not for Pia" {
+  set_time_limit(2m)
+  tab = open_at_errand(24, 1)
+  go_to_seat(tab, 1880)
+  tab.click("Hand over the bread")
+  tab.click("Carry Leo's note")
+  expect heading(tab) == "Take Leo Garcia's note to his first cousin"
+    and tab.is_visible("He has 3.")
+  offer(tab, 1890)
+  expect reply(tab).starts_with("“Close, but that's for someone who ")
+  offer(tab, 1896)
+  expect tab.is_visible("Ian Lark, Leo's first cousin, has the note.") and card_stars(tab) == 2
+}
+
+test "Iris is something closer to Gemma, but has the relation too, so she names a detail" {
+  set_time_limit(2m)
+  tab = open_with_note(2, 2)
+  expect heading(tab) == "Take Gemma Ortiz's note to her first cousin once removed"
+  expect tab.is_visible("She has 18.")
+  offer(tab, 1101)
+  expect reply(tab).starts_with("“Close, but that's for someone who ")
+  offer(tab, 1275)
+  expect tab.is_visible("Virgil Abbott, Gemma's first cousin once removed, has the note.")
+}
+
+test "pressing the key again after Dinah has taken the note doesn't give her the tea" {
+  set_time_limit(2m)
+  tab = open_with_note(10, 1, errand: 3)
+  meals = saved(tab, "meals")
+  expect heading(tab) == "Take Hazel Fairley's note to her great-aunt"
+  offer(tab, 1471)
+  tab.press("g")
+  expect tab.is_visible("Dinah Walsh, Hazel's great-aunt, has the note.") and card_stars(tab) == 3
+  tab.double_click("Back to the errand")
+  expect heading(tab) == "Take the tea to your great-aunt" and saved(tab, "meals") == meals
+  tab.click("Hand over the tea")
+  expect tab.is_visible("Dinah Walsh, your great-aunt, has the tea.") and card_stars(tab) == 3
+}
+
+test "two tabs share the note in hand and its stars, and each family has its own" {
+  set_time_limit(2m)
+  (tab, other) = (open_with_note(1, 1), open_with_note(1, 1))
+  offer(tab, 2123)
+  expect card_stars(other) == 2
+  offer(other, 2109)
+  tab.press("g")
+  tab.reload()
+  expect heading(tab) == "Delivered!" and card_stars(tab) == 2
+  tab.visit("/?family=2")
+  expect heading(tab) == "Take the bread to your first cousin"
+}
+
+test "a tab that has fallen behind leaves alone whatever is in hand by now" {
+  set_time_limit(2m)
+  tab = open_with_note(1, 1, errand: 3)
+  go_to_seat(tab, 2109)
+  meals = saved(tab, "meals")
+  later = `{"by_seed":[[1,{"in_hand":1,"trips":[]}]]}`
+  tab.store(:local, "notes", later, is_heard: false)
+  tab.click(each("Hand over the note", "Put it down"))
+  expect saved(tab, "notes") == later and saved(tab, "meals") == meals
+  expect heading(tab).starts_with("Take Leah Patel's note")
+}
+
+test "damaged notes leave the errands as they were" {
+  set_time_limit(2m)
+  tab = open_with_note(1, 2)
+  tab.store(:local, "notes", `{"by_seed":[[1,{"in_hand":-1}]]}`)
+  tab.reload()
+  expect tab.is_visible("Errand 3 of 8")
+}
+
+test "if the errands start afresh, the note that was in hand waits to be picked up again" {
+  set_time_limit(2m)
+  tab = open_with_note(1, 1)
+  tab.store(:local, "meals", "damaged")
+  tab.reload()
+  go_to_seat(tab, 2121)
+  tab.click("Hand over the bread")
+  expect tab.is_visible("Carry Liam's note")
+}
