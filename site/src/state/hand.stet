@@ -24,4 +24,8 @@ pub fn hand_over() {
 }
 
 // The guests who are marked on the tree and the table.
-pub live marked: List<Id> = if not @has_note and meal.is_marking { meal.candidates } else { [] }
+pub live marked: List<Id> = if post.note is some(note) {
+  if post.is_marking { note.fitting[0] } else { [] }
+} else {
+  if meal.is_marking { meal.candidates } else { [] }
+}

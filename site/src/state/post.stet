@@ -61,6 +61,20 @@ pub fn hand_over() {
   change(it => it.offer(guest, held.writer, held.reader))
 }
 
+pub fn spell_out() { change(it => it.use_hint(:spell_out)) }
+
+pub live is_marking = @trip.marks == :shown and not @trip.is_delivered
+
+pub fn toggle_marks() {
+  held = copy (@note else return)
+  if @is_marking {
+    change(it => it.use_hint(:clear_marks))
+  } else {
+    change(it => it.use_hint(:mark))
+    talk.show_on_tree(held.fitting[0] + [held.writer])
+  }
+}
+
 pub fn reply_of(guest: Id, held: Note) -> Reply {
   if @trip.is_delivered and guest == held.reader {
     thanks = speech.note_thanks(party.reunion, held)

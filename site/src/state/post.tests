@@ -40,6 +40,36 @@ test "Liam's note goes to Cecily, with no directions, and just once" {
   expect tab.is_visible("Next errand") and not tab.is_visible("Carry Liam's note")
 }
 
+// Six dishes have been delivered, and errand 7 has had one wrong guest.
+const old_save = `{"by_seed":[[1,{"errand":6,"earned":[3,3,3,3,3,3],"asked":[],"refused":[5]}]]}`
+
+// A mark is drawn at the middle of its seat, and seats count from 0 there.
+fn marked_seats(tab: BrowserTab) -> List<Int> {
+  if tab.count(css(".marks")) == 0 { return [] }
+  dots = tab.attribute(css(".marks"), "d") else panic("the marks have no path")
+  dots.split('M').list().filter_map(dot => dot.cut('.').0.to_int()).map(seat => seat + 1).sorted()
+}
+
+test "Cole's note has two hints, and each is paid for once" {
+  set_time_limit(2m)
+  tab = open_with_note(1, 5)
+  tab.store(:local, "meals", old_save)
+  expect heading(tab) == "Take Cole Vega's note to his wife's first cousin"
+    and tab.is_visible("He has 4.")
+  tab.click("Mark them on the tree")
+  expect marked_seats(tab) == [2193, 2199, 2203, 2210]
+  tab.click("Clear the marks")
+  expect marked_seats(tab) == [] and card_stars(tab) == 2
+  tab.click("Mark them on the tree")
+  tab.reload()
+  expect tab.is_visible("Clear the marks") and card_stars(tab) == 2
+  tab.click("Spell it out")
+  expect tab.is_visible("From Cole: to his wife, up 2 generations, down 2 generations.")
+  offer(tab, 2210)
+  expect tab.is_visible("Molly Rossi, Cole's wife's first cousin, has the note.")
+  expect card_stars(tab) == 1 and tab.count(css(".ticks")) == 0 and saved(tab, "meals") == old_save
+}
+
 test "Leo's note is for Ian, and not for Pia" {
   set_time_limit(2m)
   tab = open_at_errand(24, 1)

@@ -3,6 +3,7 @@ import ../rules/clues { Clue }
 import ../rules/errands { Dish }
 import ../rules/family { Id }
 import ../rules/notes { Note }
+import ../rules/speech
 import ../rules/terms
 import ../state/meal
 import ../state/party
@@ -165,8 +166,37 @@ view Leads(note: Note) {
     <span>
       if @count == 1 { "{@they} has just one." } else { "{@they} has {@count}." }
     </span>
+    if not post.trip.is_spelled_out {
+      <Hint is_paid_for={false} on.press={spell_out()}>"Spell it out"</Hint>
+    }
+
+    <Hint is_paid_for={post.trip.marks != :unused} on.press={post.toggle_marks()}>
+      if post.is_marking { "Clear the marks" } else { "Mark them on the tree" }
+    </Hint>
   </p>
   if note.clues.size > 1 { <Details list={note.clues} fitting={note.fitting}/> }
+  if post.trip.is_spelled_out {
+    <p id="spelled-out" class="spelled-out" tabindex="-1">
+      {speech.route(party.reunion, note.tie)}
+    </p>
+  }
+}
+
+fn spell_out() {
+  post.spell_out()
+  Window.focus("spelled-out")
+}
+
+// A double click that picks a note up mustn't spend a star on the hint that appears under it.
+view Hint(is_paid_for: Bool, on.press, children: view()) {
+  <button
+    class="link"
+    class.costly={not is_paid_for}
+    aria-description={if not is_paid_for { "Costs a star" }}
+    on.click={if event.click_count <= 1 { on.press() }}
+  >
+    children()
+  </button>
 }
 
 view NoteDelivered(note: Note) {
