@@ -4,6 +4,7 @@ import ../rules/chart
 import ./hand
 import ./lookup
 import ./party
+import ./route
 import ./talk
 import ./viewport
 
@@ -50,7 +51,7 @@ fn run(command: Action) {
     :step(seats) => step(seats)
     :pan(screens) => viewport.pan(screens)
     :zoom(factor) => viewport.zoom(factor, viewport.frame.width / 2.0)
-    :tree => talk.switch_view()
+    :tree => route.switch_view()
     :home => viewport.go_home()
     :ask => hand.ask_the_way()
     :hand_over => hand.hand_over()

@@ -58,7 +58,9 @@ pub fn can_offer(guest: Id) -> Bool {
 pub fn hand_over() {
   guest = talk.guest else return
   held = copy (@note else return)
+  if not can_offer(guest) { return }
   change(it => it.offer(guest, held.writer, held.reader))
+  if guest == held.reader { talk.show_on_tree(held.tie.path()) }
 }
 
 pub fn spell_out() { change(it => it.use_hint(:spell_out)) }

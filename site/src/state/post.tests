@@ -11,11 +11,13 @@ fn offer(tab: BrowserTab, seat_number: Int) {
 
 fn heading(tab: BrowserTab) -> Text { tab.texts(css(".errand h2")).join("") }
 fn reply(tab: BrowserTab) -> Text { tab.texts(css(".reply")).join("") }
+fn on_route(tab: BrowserTab) -> List<Text> { tab.texts(css(".on-route text")).sorted() }
 fn saved(tab: BrowserTab, key: Str) -> Text? { tab.stored(:local, key) }
 
 test "Liam's note goes to Cecily, with no directions, and just once" {
   set_time_limit(2m)
   tab = open_at_errand(1, 1)
+  tab.resize(1400, 840)
   go_to_seat(tab, 2121)
   tab.click("Hand over the bread")
   tab.click("Carry Liam's note")
@@ -36,6 +38,8 @@ test "Liam's note goes to Cecily, with no directions, and just once" {
   offer(tab, 2109)
   expect tab.is_visible("Cecily Underhill, Liam's great-great-grandmother, has the note.")
   expect card_stars(tab) == 3 and tab.count(css(".walker .envelope")) == 0
+  expect tab.texts(css(".chain li")) == ["Liam", "Esme", "Millie", "Opal", "Cecily"]
+  expect on_route(tab) == ["Cecily", "Esme", "Liam", "Millie", "Opal"]
   tab.press("enter")
   expect tab.is_visible("Next errand") and not tab.is_visible("Carry Liam's note")
 }
@@ -68,6 +72,27 @@ test "Cole's note has two hints, and each is paid for once" {
   offer(tab, 2210)
   expect tab.is_visible("Molly Rossi, Cole's wife's first cousin, has the note.")
   expect card_stars(tab) == 1 and tab.count(css(".ticks")) == 0 and saved(tab, "meals") == old_save
+}
+
+test "a note's line shows only once it has arrived, and gives way to a guest who isn't on it" {
+  set_time_limit(2m)
+  tab = open_with_note(1, 5)
+  tab.resize(1400, 840)
+  go_to_seat(tab, 2210)
+  tab.click("On the tree")
+  expect on_route(tab).has("You")
+    and not on_route(tab).has("Cole")
+    and tab.count(css(".chain")) == 0
+
+  tab.click("Hand over the note")
+  line = tab.texts(css(".chain li"))
+  expect line.size == 6 and line[..2] == ["Cole", "Lara"] and line[5] == "Molly"
+  expect tab.texts(css(".chain .by-marriage")) == ["Lara"] and on_route(tab) == line.sorted()
+  expect tab.attribute(css(".route"), "d").map(it => it.bytes.count(letter => letter == 'M')) == 4
+
+  go_to_seat(tab, 2123)
+  tab.click("On the tree")
+  expect on_route(tab) == ["Rory", "You"]
 }
 
 test "Leo's note is for Ian, and not for Pia" {

@@ -24,9 +24,6 @@ pub live guest: Id? = if @greeted == party.reunion.player { none } else { @greet
 
 pub live tie: Tie? = @guest.map(id => party.reunion.tie(party.reunion.player, id))
 
-// Everyone who links the player to that guest, or else just herself.
-pub live path: List<Id> = if @tie is some(tie) { tie.path() } else { [party.reunion.player] }
-
 pub fn greet(id: Id) { @choice = Choice { seed: party.seed, guest: id } }
 
 // A guest has a short line for the bubble, a longer one for the card, and maybe someone to suggest.
@@ -53,8 +50,4 @@ pub fn show_on_tree(people: [Id]) {
   positions = people.map(id => position(party.reunion, id))
   (left, right) = (positions.min() else return, positions.max() else return)
   viewport.fly_to(Camera.framing(left, right, viewport.frame))
-}
-
-pub fn switch_view() {
-  if viewport.is_at_table { show_on_tree(@path) } else { walk_to(@guest else party.reunion.player) }
 }

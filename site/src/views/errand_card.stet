@@ -10,6 +10,7 @@ import ../state/party
 import ../state/post
 import ../state/talk
 import ./dishes { DishIcon, NoteIcon }
+import ./lineage { Chain }
 import ./more_details { MoreDetails }
 
 pub view ErrandCard() {
@@ -138,6 +139,7 @@ view NoteInHand(note: Note, number: Int) {
       if @is_delivered { <NoteDelivered note={note}/> } else { <Address note={note}/> }
     </div>
     if @is_delivered {
+      <Chain tie={note.tie} label="From writer to reader"/>
       <footer>
         <button class="primary" autofocus on.click={post.put_down()}>"Back to the errand"</button>
       </footer>

@@ -7,6 +7,7 @@ import ../state/lookup
 import ../state/meal
 import ../state/party
 import ../state/post
+import ../state/route
 import ../state/talk
 import ../state/viewport
 import ./face { Avatar }
@@ -83,7 +84,7 @@ view FamilyButton() {
 }
 
 view TreeButton() {
-  <button class="ghost" on.click={talk.switch_view()}>
+  <button class="ghost" on.click={route.switch_view()}>
     <Icon name={if viewport.is_at_table { icons.network } else { icons.footprints }}/>
     if viewport.is_at_table { "On the tree" } else { "Walk over" }
   </button>

@@ -17,6 +17,9 @@ li::before { content: ""; position: absolute; top: calc(var(--avatar-size) / 2);
 li:first-child::before { left: -8px; width: 50% }
 li.by-marriage::before { border-top: 5px double var(--wine); margin-top: -2px }
 
+.chain { flex: none; justify-content: center; margin-block: 4px; --avatar-size: min(36px, 8.5vw) }
+.chain li:first-child::before { content: none }
+
 .lines:has(ol + ol)::before {
   content: "";
   position: absolute;

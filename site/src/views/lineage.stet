@@ -23,6 +23,19 @@ pub view Lineage(tie: Tie) {
   </div>
 }
 
+// A tie from one guest to another, as a single row of faces.
+pub view Chain(tie: Tie, label: Str) {
+  live path = tie.path()
+
+  <ol class="chain" aria-label={label} style.--columns="{@path.size}">
+    for place, id in @path key id {
+      <li class.by-marriage={place > 0 and party.reunion.family.spouses[id].has(@path[place - 1])}>
+        <Relative id={id}/>
+      </li>
+    }
+  </ol>
+}
+
 view Descent(label: Str, line: Line, spouse: Id? = none) {
   <ol aria-label={label}>
     for id in line[..line.size - 1].reversed() { <li><Relative id={id}/></li> }

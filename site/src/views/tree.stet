@@ -5,6 +5,7 @@ import ../rules/kinship { Tie }
 import ../state/hand
 import ../state/lens { Lens }
 import ../state/party
+import ../state/route
 import ../state/talk
 import ../state/viewport
 import ./face { Cameo }
@@ -31,13 +32,14 @@ pub view Tree(on.press: Id) {
   live first = viewport.camera.position_at(-120.0, viewport.frame)
   live end = viewport.camera.position_at(viewport.frame.width + 120.0, viewport.frame)
   live nearby = party.households.filter(household => @first < household.center < @end)
-  live shown = chart.faces_to_draw(party.reunion, @nearby, talk.path, viewport.camera.scale, @pitch)
+  live shown =
+    chart.faces_to_draw(party.reunion, @nearby, route.path, viewport.camera.scale, @pitch)
 
   <g class="tree" opacity={viewport.lift}>
     // In here, x is in seats and y is in generations.
     <g transform="translate({x_of(0.0)} {@top_y}) scale({viewport.camera.scale} {@row_gap})">
       <Branches/>
-      if talk.tie is some(tie) { <Route tie={tie}/> }
+      if route.tie is some(tie) { <Route tie={tie}/> }
       if not hand.marked.is_empty() { <Marks/> }
     </g>
     for household in @shown {
@@ -143,7 +145,7 @@ view Face(id: Id) {
     class="relative"
     class.married-in={@person.parents is none and @person.generation > 0}
     class.player={@is_player}
-    class.on-route={talk.path.has(id)}
+    class.on-route={route.path.has(id)}
     class.chosen={talk.guest == id}
     data-tip={
       if not @is_player {
