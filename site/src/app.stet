@@ -15,6 +15,7 @@ import ./views/finale { FinalToast }
 import ./views/guest_card { GuestCard }
 import ./views/guest_search { GuestSearch }
 import ./views/help { Help }
+import ./views/notes_list { NotesList }
 import ./views/overview { Overview }
 import ./views/stage { Stage }
 
@@ -33,6 +34,7 @@ view Page() {
     <div class="cards"><ErrandCard/><GuestCard/></div>
     if meal.is_toasting { <FinalToast/> }
     if lookup.open == :family { <FamilyList/> }
+    if lookup.open == :notes { <NotesList/> }
     if commands.is_help_open { <Help/> }
     <tooltips.Tooltips/>
   </main>
@@ -45,6 +47,9 @@ view Header() {
       <p>"{party.reunion.size().with_commas()} guests, eight generations"</p>
     </hgroup>
     <div class="search"><GuestSearch/></div>
+    <button class="ghost" aria-label="Notes" on.click={lookup.show(:notes)}>
+      <Icon name={icons.mail}/><span class="label">"Notes"</span>
+    </button>
     <button class="ghost" aria-label="Another family" on.click={party.meet_another_family()}>
       <Icon name={icons.dices}/><span class="label">"Another family"</span>
     </button>

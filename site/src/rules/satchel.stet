@@ -40,6 +40,14 @@ pub fn Satchel.new() -> Satchel { Satchel {} }
 
 pub fn Satchel.trip(self, number: Size) -> Trip { @trips.get(number) else Trip() }
 
+// The stars of each note that has arrived, out of the first `count`.
+pub fn Satchel.earned(self, count: Size) -> List<Int> {
+  List
+    .filled_by(count, number => @trip(number))
+    .filter(trip => trip.is_delivered)
+    .map(trip => Int(trip.stars()))
+}
+
 pub fn Satchel.pick_up(edit self, number: Size) {
   claim @in_hand == if @trip(number).is_delivered { old @in_hand } else { some(number) }
 

@@ -32,6 +32,7 @@ pub const all: List<Command<Action>> = [
   Command { id: :ask, label: "Ask the way", keys: "a" },
   Command { id: :hand_over, label: "Hand over the dish or note", keys: "g" },
   Command { id: :look_up(:family), label: "List the guest's family", keys: "f" },
+  Command { id: :look_up(:notes), label: "List your notes", keys: "n" },
   Command { id: :search, label: "Find a guest", keys: "/" },
   Command { id: :help, label: "Open this help", keys: "?" },
 ]

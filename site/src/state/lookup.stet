@@ -1,7 +1,7 @@
 // The list that's open over the page, if any.
 import ./party
 
-pub type Lookup = family
+pub type Lookup = family | notes
 
 pub var open: Lookup? = none
 

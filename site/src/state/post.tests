@@ -47,6 +47,67 @@ test "Liam's note goes to Cecily, with no directions, and just once" {
 // Six dishes have been delivered, and errand 7 has had one wrong guest.
 const old_save = `{"by_seed":[[1,{"errand":6,"earned":[3,3,3,3,3,3],"asked":[],"refused":[5]}]]}`
 
+test "an old save has its notes, and Leah's keeps its stars apart from the errand's" {
+  set_time_limit(2m)
+  tab = open_at_errand(1, 1)
+  tab.store(:local, "meals", old_save)
+  tab.click("Notes")
+  expect tab.count(css("tbody tr")) == 6 and tab.count(css("tbody button")) == 6
+  tab.click("Pick up note 2")
+  expect heading(tab) == "Take Leah Patel's note to her half-first cousin once removed"
+  expect tab.is_visible("She has 8.") and card_stars(tab) == 3
+
+  offer(tab, 2161)
+  expect reply(tab) == "“I'm Leah's father, and that's for her half-first cousin once removed.”"
+  tab.click("Hand over the note")
+  expect card_stars(tab) == 2
+  tab.click("Put it down")
+  expect tab.is_visible("Errand 7 of 8") and card_stars(tab) == 2
+
+  tab.reload()
+  tab.click("Notes")
+  tab.click("Pick up note 2")
+  expect card_stars(tab) == 2
+  expect tab.texts(css(".details li"))
+    == ["has straight hair 7 left", "is wearing purple 3 left", "wears glasses 1 left"]
+  offer(tab, 2210)
+  expect reply(tab) == "“Close, but that's for someone who has straight hair.”"
+  tab.click("Spell it out")
+  expect tab.is_visible("From Leah: up 3 generations, down 2 generations.")
+  offer(tab, 2225)
+  expect tab.is_visible("Lara Goodwin, Leah's half-first cousin once removed, has the note.")
+  expect card_stars(tab) == 1 and saved(tab, "meals") == old_save
+}
+
+test "a note hides the errand's marks and directions, and putting it down brings them back" {
+  set_time_limit(2m)
+  tab = open_at_errand(1, 7)
+  tab.click("Mark them on the tree")
+  go_to_seat(tab, 2123)
+  tab.click("Ask the way")
+  before = (tab.texts(css(".cards")), tab.attribute(css(".ticks"), "d"), saved(tab, "meals"))
+
+  tab.click("Notes")
+  tab.click("Pick up note 2")
+  expect tab.count(css(".ticks")) == 0 and reply(tab) == "“You're my daughter.”"
+  for button in ["Hand over the note", "Spell it out", "Mark them on the tree", "Walk over"] {
+    tab.click(button)
+    tab.press("a")
+  }
+
+  tab.click("Put it down")
+  expect (tab.texts(css(".cards")), tab.attribute(css(".ticks"), "d"), saved(tab, "meals"))
+    == before
+}
+
+test "the key for asking the way spends nothing while a note is in hand" {
+  set_time_limit(2m)
+  tab = open_with_note(1, 1)
+  meals = saved(tab, "meals")
+  for key in ["right", "a", "right", "a"] { tab.press(key) }
+  expect tab.has_text(css(".bubble"), "I'm your mother.") and saved(tab, "meals") == meals
+}
+
 // A mark is drawn at the middle of its seat, and seats count from 0 there.
 fn marked_seats(tab: BrowserTab) -> List<Int> {
   if tab.count(css(".marks")) == 0 { return [] }

@@ -1,0 +1,85 @@
+// Every dish that has been delivered, and what has become of its note.
+import fields
+import extra/data_table
+import widgets/dialog
+import ../rules/errands
+import ../rules/notes
+import ../state/lookup
+import ../state/meal
+import ../state/party
+import ../state/post
+import ./dishes { DishIcon }
+import ./errand_card { NoteStars, Stars }
+
+// The cells work out the rest, so a long meal costs no more than the page that's showing.
+data Course { number: Size, stars: Int }
+Course is fields.Fields
+
+pub view NotesList() {
+  live dishes = meal.progress.earned
+  live earned = post.satchel.earned(@dishes.size)
+  live courses = List.filled_by(@dishes.size, number => Course { number, stars: @dishes[number] })
+  live columns = [
+    data_table.column("number", "Dish", sortable: false),
+    data_table.column("guest", "Guest", sortable: false, has_data: false),
+    data_table.column("stars", "Stars", sortable: false),
+    data_table.column("note", "Note", sortable: false, has_data: false),
+  ]
+  live table = data_table.table(@courses, course => "{course.number}", @columns)
+
+  <dialog.Dialog class="notes-list" aria-label="Your notes" on.close={lookup.close()}>
+    <header><h2>"Your notes"</h2><button on.click={lookup.close()}>"Close"</button></header>
+    if @dishes.is_empty() {
+      <p>
+        "There's nothing to pick up yet. Whoever takes a dish will write a note for you to carry."
+      </p>
+    } else {
+      <p class="total">
+        "{@earned.size.with_noun("note", "notes")} delivered, for "
+        "{@earned.sum().with_noun("star", "stars")}."
+      </p>
+      <data_table.Table table={@table} label="Dishes and their notes">
+        view cell(course, field) { <Cell course={course} field={field}/> }
+      </data_table.Table>
+      if @table.page_count > 1 { <data_table.Footer table={@table}/> }
+    }
+  </dialog.Dialog>
+}
+
+view Cell(course: Course, field: Str) {
+  live dish = errands.dish_for(course.number)
+
+  match field {
+    "number" => <span class="course">
+      <DishIcon dish={@dish}/>"{course.number + 1}. {@dish.name}"
+    </span>
+    "guest" => {
+      guest = errands.errand(party.reunion, course.number).target
+      "{party.reunion.person(guest).full_name()}"
+    }
+    "stars" => <Stars count={course.stars}/>
+    else => <NoteStatus number={course.number}/>
+  }
+}
+
+view NoteStatus(number: Size) {
+  live trip = post.satchel.trip(number)
+
+  if @trip.is_delivered {
+    <NoteStars count={@trip.stars()}/>
+  } else if not notes.has_note(party.reunion, number) {
+    "No note"
+  } else if post.number == number {
+    "In hand"
+  } else {
+    <button
+      class="small"
+      on.click={
+        lookup.close()
+        post.pick_up(number)
+      }
+    >
+      "Pick up note {number + 1}"
+    </button>
+  }
+}
