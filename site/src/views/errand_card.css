@@ -30,7 +30,7 @@ footer { display: flex; flex: none; flex-wrap: wrap; gap: 6px; margin-top: auto 
 .note { outline: none; --dish-size: 40px }
 .note h2 button { font: inherit }
 .note header button { margin: 0 14px 0 auto; font-size: 0.85rem; line-height: 1.3 }
-.costly::after { content: "−★" / ""; display: inline-block; color: var(--faded-ink); font-size: 0.7rem }
+.costly::after { content: "−★" / ""; display: inline-block; margin-left: 3px; color: var(--faded-ink); font-size: 0.7rem }
 .spelled-out { outline: none; color: var(--teal); font-size: 0.85rem; font-weight: 600; line-height: 1.25 }
 .note.delivered .order p { font-size: 0.9rem; line-height: 1.25 }
 
@@ -49,5 +49,5 @@ li span { color: var(--faded-ink); font-size: 0.72rem; font-weight: 400; white-s
   .errand { width: auto; --dish-size: 40px }
 
   /* What's scrolled to has to clear the guest's buttons. */
-  .errand, .details, li, .spelled-out { scroll-margin-bottom: 3.25rem }
+  .errand, .details, li, .spelled-out, footer button { scroll-margin-bottom: 3.25rem }
 }

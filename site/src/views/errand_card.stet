@@ -130,7 +130,7 @@ view NoteInHand(note: Note, number: Int) {
     <header>
       <p class="number">"Note {number}"</p>
       if not @is_delivered {
-        <button class="link" on.click={post.put_down()}>"Put it down"</button>
+        <button class="link" on.click={return_to_errand()}>"Put it down"</button>
       }
       <NoteStars count={post.trip.stars()}/>
     </header>
@@ -141,12 +141,19 @@ view NoteInHand(note: Note, number: Int) {
     if @is_delivered {
       <Chain tie={note.tie} label="From writer to reader"/>
       <footer>
-        <button class="primary" autofocus on.click={post.put_down()}>"Back to the errand"</button>
+        <button class="primary" autofocus on.click={return_to_errand()}>
+          "Back to the errand"
+        </button>
       </footer>
     } else {
       <Leads note={note}/>
     }
   </section>
+}
+
+fn return_to_errand() {
+  post.put_down()
+  Window.scroll_into_view("errand")
 }
 
 view Address(note: Note) {

@@ -1,6 +1,9 @@
 // In the first family the bread is for Liam Mensah, who sits just to the left of the player.
 import test_tabs { BrowserTab, css, open_tab, role, wait }
-import ./helpers { go_to_seat, is_in_window, is_inside, open_at_errand, skip_to_errand }
+import ./helpers {
+  card_stars, chosen_head, go_to_seat, is_in_window, is_inside, open_at_errand, open_with_note,
+  skip_to_errand,
+}
 
 with test_tabs
 
@@ -328,4 +331,101 @@ test "the sign leads to every detail by touch, mouse or keys, even if they can't
   }
 
   expect seen.size == 8
+}
+
+test "Leah's note shows whole on a small laptop once it's spelled out, and a phone has the sign" {
+  set_time_limit(2m)
+  tab = open_with_note(1, 2)
+  tab.resize(1024, 640)
+  go_to_seat(tab, 2210)
+  tab.click("Spell it out")
+  expect unreadable(tab, "header, h2, p, li, button") == 0 and not tab.is_visible(sign)
+
+  tab.resize(320, 568)
+  expect expect_true_sign(tab)
+  tab.click(sign)
+  expect not expect_true_sign(tab)
+}
+
+// These have the longest headings and details of the first 24 notes in families 0 to 317.
+test "the wordiest notes of up to six details show whole on any laptop, and their routes too" {
+  set_time_limit(3m)
+  (family, number) = each((96, 9), (192, 19), (227, 21), (237, 14), (246, 24), (311, 18))
+  tab = open_with_note(family, number)
+  tab.press("left")
+  expect tab.count(css(".errand li")) is 5 | 6
+  for (width, height) in laptop_windows {
+    tab.resize(width, height)
+    expect unreadable(tab, "header, h2, p, li") == 0
+  }
+
+  tab.resize(1024, 640)
+  tab.click("Spell it out")
+  expect unreadable(tab, "li, .spelled-out") == 0
+}
+
+test "in any window, the sign shows just when one of a note's eight details doesn't" {
+  set_time_limit(3m)
+  (width, height) = each((320, 568), (844, 390), (760, 640))
+  tab = open_with_note(40, 6)
+  tab.resize(width, height)
+  tab.press("left")
+  tab.click("Spell it out")
+  expect tab.count(css(".errand li")) == 8 and unreadable(tab, ".spelled-out") == 0
+  for distance in [0.0, 2000.0, -90.0, -2000.0, -2000.0] {
+    tab.scroll_by(css(".errand"), 0.0, distance)
+    _ = expect_true_sign(tab)
+  }
+}
+
+fn press_by(tab: BrowserTab, hand: Hand, label: Str) {
+  match hand {
+    :finger => tab.tap(label)
+    :mouse => tab.click(label)
+    :keys => {
+      for _ in 0..40 {
+        if tab.is_focused(label) { break }
+        tab.press("tab")
+      }
+
+      tab.press("enter")
+    }
+  }
+}
+
+test "on a small phone, a note can be carried by touch, mouse or keys, and each step is in view" {
+  set_time_limit(4m)
+  hand = each(Hand.all)
+  tab = open_at_errand(1, 7)
+  tab.resize(320, 568)
+  go_to_seat(tab, 2225)
+  for label in ["Notes", "Pick up note 2"] { press_by(tab, hand, label) }
+  expect unreadable(tab, "h2") == 0
+  for label in ["Mark them on the tree", "Spell it out"] { press_by(tab, hand, label) }
+  expect card_stars(tab) == 1 and unreadable(tab, ".spelled-out") == 0
+  press_by(tab, hand, "Hand over the note")
+  expect tab.count(css(".chain li")) == 6 and unreadable(tab, ".chain li, footer") == 0
+  press_by(tab, hand, "Back to the errand")
+  expect tab.is_visible("Errand 7 of 8") and unreadable(tab, "h2") == 0
+}
+
+test "on a small phone, a delivery leaves the note and the toast clear of the guest's buttons" {
+  set_time_limit(2m)
+  tab = open_at_errand(1, 8)
+  tab.resize(320, 553)
+  tab.type("Find a guest", "Hal Tan")
+  tab.press("enter")
+  tab.click("Hand over the cake")
+  expect tab.is_visible("Carry Hal's note") and unreadable(tab, "footer") == 0
+}
+
+test "on a phone held sideways, the writer's name leads to her face" {
+  set_time_limit(2m)
+  tab = open_with_note(1, 2)
+  tab.resize(844, 390)
+  tab.scroll_by(css(".overview"), 0.0, 1000.0)
+  tab.click(css(".errand h2 button"))
+  wait(200ms)
+  expect tab.texts(css(".chosen .first-name")) == ["Leah"]
+  expect chosen_head(tab).all(part => is_in_window(tab, part))
 }

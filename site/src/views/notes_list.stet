@@ -20,7 +20,7 @@ pub view NotesList() {
   live earned = post.satchel.earned(@dishes.size)
   live courses = List.filled_by(@dishes.size, number => Course { number, stars: @dishes[number] })
   live columns = [
-    data_table.column("number", "Dish", sortable: false),
+    data_table.column("dish", "Dish", sortable: false, has_data: false),
     data_table.column("guest", "Guest", sortable: false, has_data: false),
     data_table.column("stars", "Stars", sortable: false),
     data_table.column("note", "Note", sortable: false, has_data: false),
@@ -50,7 +50,7 @@ view Cell(course: Course, field: Str) {
   live dish = errands.dish_for(course.number)
 
   match field {
-    "number" => <span class="course">
+    "dish" => <span class="course">
       <DishIcon dish={@dish}/>"{course.number + 1}. {@dish.name}"
     </span>
     "guest" => {
