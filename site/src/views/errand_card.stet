@@ -196,13 +196,13 @@ fn spell_out() {
   Window.focus("spelled-out")
 }
 
-// A double click that picks a note up mustn't spend a star on the hint that appears under it.
+// An errand's marks are free, so a hint shows its price.
 view Hint(is_paid_for: Bool, on.press, children: view()) {
   <button
     class="link"
     class.costly={not is_paid_for}
     aria-description={if not is_paid_for { "Costs a star" }}
-    on.click={if event.click_count <= 1 { on.press() }}
+    on.click={on.press()}
   >
     children()
   </button>
