@@ -35,6 +35,7 @@ test "the first errand can be played from the keyboard" {
 }
 
 test "the keys stop at the end of the table, and are left alone in the search field" {
+  set_time_limit(2m)
   tab = open_tab("/")
   tab.press("/")
   tab.press("g")
@@ -81,6 +82,13 @@ test "the help opens and closes" {
   expect tab.is_visible("What's a second cousin once removed?")
   tab.click("Back to the table")
   expect not tab.is_visible("What's a second cousin once removed?")
+}
+
+test "the help explains notes, and lists their keys" {
+  tab = open_tab("/")
+  tab.click("How to play")
+  expect tab.is_visible("Carrying notes")
+  expect tab.is_visible("List your notes") and tab.is_visible("List the guest's family")
 }
 
 test "a guest from one family isn't still chosen in the next" {

@@ -3,4 +3,5 @@ header { display: flex; align-items: center; justify-content: space-between; gap
 h2 { margin: 0; color: var(--wine); font: 700 1.6rem var(--font-heading) }
 h3 { margin: 14px 0 4px; font: 700 1.1rem var(--font-heading) }
 p { margin: 0 }
+p + p { margin-top: 6px }
 .sections { display: grid; grid-template-columns: repeat(auto-fit, minmax(260px, 1fr)); gap: 0 36px }

@@ -15,6 +15,16 @@ pub view Help() {
           "Each errand describes just one guest. Greeting guests, searching and looking at the tree "
           "are free. Each wrong guest costs a star, and so does every second time you ask the way."
         </p>
+        <h3>"Carrying notes"</h3>
+        <p>
+          "Whoever takes a dish writes a note to a relative. Carry it at once, or pick it up from "
+          <b>"Notes"</b> " whenever you like. Your errand waits until you put it down."
+        </p>
+        <p>
+          "A note's relation counts from its writer. It's private, so you can't ask the way. Work it "
+          "out with each guest's " <b>"Family"</b> " button, which is free. A note is worth three "
+          "stars. Each wrong guest costs one, and so does each of the two hints, down to one star."
+        </p>
         <h3>"Getting about"</h3>
         <p>"Drag, scroll or pinch the picture. From far off, tap it to go closer."</p>
         <h3>"What's a second cousin once removed?"</h3>
