@@ -26,6 +26,9 @@ claim never uses meal.hand_over except [hand.hand_over]
 claim never uses post.hand_over except [hand.hand_over]
 claim never uses hand.hand_over except [GuestCard, commands.hear]
 
+// Every question goes through the one place that refuses it while a note is in hand.
+claim never uses meal.ask_the_way except [hand.ask_the_way]
+
 view Page() {
   <main class="reunion light" key={party.seed} on.keydown={commands.hear(event)}>
     <Header/>

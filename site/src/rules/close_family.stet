@@ -30,9 +30,11 @@ fn share_a_parent(family: Family, one: Id, other: Id) -> Bool {
 pub fn members(reunion: Reunion, of: Id) -> List<Member> {
   require of < reunion.size()
   claim every id in 0..reunion.size() {
-    every kind: Kind {
-      result.has(Member { id, kind }) == is_member(reunion.family, of, id, kind)
-    }
+    result.has(Member { id, kind: :parent }) == reunion.family.is_parent(id, of)
+      and result.has(Member { id, kind: :spouse }) == reunion.family.spouses[of].has(id)
+      and result.has(Member { id, kind: :sibling })
+        == (id != of and share_a_parent(reunion.family, of, id))
+      and result.has(Member { id, kind: :child }) == reunion.family.is_parent(of, id)
   }
 
   Kind.all.flat_map(kind => members_of_kind(reunion, of, kind))

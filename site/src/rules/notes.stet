@@ -19,74 +19,111 @@ pub data Note {
 // A note has its errand's number. There's none if nobody is the right distance from the writer.
 pub fn note(reunion: Reunion, number: Size) -> Note? {
   claim if result is some(found) {
-    found.writer == errands.errand(reunion, number).target
-      and may_read(reunion, found.writer, found.reader, steps_for(number))
-      and describes_just_its_reader(reunion, found)
+    any outlook: Reunion {
+      is_seen_by(reunion, found.writer, outlook) and describes_just_its_reader(outlook, found)
+    }
   }
 
-  claim (result is not none) == has_note(reunion, number)
+  claim if result is some(found) {
+    is_shortest(reunion, found.writer, found.reader, found.tie)
+      and found.tie.steps() == 4 + number % 3
+  }
 
   // Neither of these can be offered a note, so it could never be delivered.
   claim if result is some(found) {
-    found.reader != reunion.player and found.reader != found.writer
-  }
-
-  claim if result is some(found) {
-    is_tie(reunion.family, found.writer, found.reader, found.tie)
-      and found.tie.steps() == steps_for(number)
+    found.reader < reunion.size()
+      and found.reader != reunion.player
+      and found.reader != found.writer
   }
 
   writer = errands.errand(reunion, number).target
-  reader = try choose_reader(reunion, writer, steps_for(number))
-  outlook = reunion.seen_by(writer)
+  tie = try tie_to_reader(reunion, writer, steps_for(number))
+  prove is_tie(reunion.family, writer, writer, Tie {
+    from: writer,
+    up: [writer],
+    down: [writer],
+    to: writer,
+  })
 
-  // The errands have the streams above 0.
-  var rng = random.stream(reunion.seed, -1 - number)
-  list = clues.describe(outlook, reader, errands.details(outlook, reader, edit rng))
-  Note {
-    writer,
-    reader,
-    tie: reunion.tie(writer, reader),
-    clues: list,
-    fitting: clues.narrowing(outlook, list),
-  }
+  outlook = reunion.seen_by(writer)
+  found = address(outlook, tie, number)
+  prove is_seen_by(reunion, found.writer, outlook) and describes_just_its_reader(outlook, found)
+  found
 }
 
 // This is far quicker than writing the note.
 pub fn has_note(reunion: Reunion, number: Size) -> Bool {
   writer = errands.errand(reunion, number).target
-  reunion.family.ids().any(guest => may_read(reunion, writer, guest, steps_for(number)))
-}
-
-spec fn describes_just_its_reader(reunion: Reunion, found: Note) -> Bool {
-  outlook = reunion.seen_by(found.writer)
-  each_rules_somebody_out(outlook, found.clues) and every guest in 0..reunion.size() {
-    fits_all(outlook, guest, found.clues) == (guest == found.reader)
-  }
+  reunion.family.ids()
+    .any(guest => tie_of_length(reunion, writer, guest, steps_for(number)) is not none)
 }
 
 fn steps_for(number: Size) -> Int { 4 + number % 3 }
 
-fn may_read(reunion: Reunion, writer: Id, guest: Id, steps: Int) -> Bool {
-  guest != reunion.player and reunion.tie(writer, guest).steps() == steps
+spec fn is_shortest(reunion: Reunion, from: Id, to: Id, tie: Tie) -> Bool {
+  is_tie(reunion.family, from, to, tie) and every other: Tie {
+    if is_tie(reunion.family, from, to, other) { tie.steps() <= other.steps() }
+  }
 }
 
-fn choose_reader(reunion: Reunion, writer: Id, steps: Int) -> Id? {
-  claim if result is some(reader) {
-    reader < reunion.size() and may_read(reunion, writer, reader, steps)
+spec fn may_be_followed(reunion: Reunion, writer: Id, tie: Tie, steps: Int) -> Bool {
+  is_shortest(reunion, writer, tie.to, tie)
+    and tie.steps() == steps
+    and tie.to < reunion.size()
+    and tie.to != reunion.player
+}
+
+// Returns the guest's closest tie to the writer, if that makes them a possible reader.
+fn tie_of_length(reunion: Reunion, writer: Id, guest: Id, steps: Int) -> Tie? {
+  require guest < reunion.size()
+  claim if result is some(tie) { may_be_followed(reunion, writer, tie, steps) }
+
+  closest = reunion.tie(writer, guest)
+  if guest != reunion.player and closest.steps() == steps { closest } else { none }
+}
+
+fn tie_to_reader(reunion: Reunion, writer: Id, steps: Int) -> Tie? {
+  claim if result is some(tie) { may_be_followed(reunion, writer, tie, steps) }
+
+  var ties = List<Tie>()
+  for guest in reunion.seating.guest_at {
+    invariant every tie in ties { may_be_followed(reunion, writer, tie, steps) }
+
+    if tie_of_length(reunion, writer, guest, steps) is some(tie) { ties.push(tie) }
   }
 
-  claim every guest in 0..reunion.size() {
-    if may_read(reunion, writer, guest, steps) {
-      result is some(reader)
-        and reunion.tie(writer, reader).marriages() <= reunion.tie(writer, guest).marriages()
-    }
-  }
-
-  guests = reunion.seating.guest_at.filter(guest => may_read(reunion, writer, guest, steps))
-  fewest = try guests.map(guest => reunion.tie(writer, guest).marriages()).min()
-  counted = guests.filter(guest => reunion.tie(writer, guest).marriages() == fewest)
+  fewest = (try ties.min_by(tie => tie.marriages())).marriages()
+  counted = ties.filter(tie => tie.marriages() == fewest)
 
   // Seats and positions both count from 0 here, which ends where counting both from 1 would.
   counted[reunion.seat(writer) % counted.size]
+}
+
+spec fn is_seen_by(reunion: Reunion, writer: Id, outlook: Reunion) -> Bool {
+  outlook.player == writer
+    and identical(outlook.family, reunion.family)
+    and identical(outlook.seating, reunion.seating)
+}
+
+spec fn describes_just_its_reader(outlook: Reunion, found: Note) -> Bool {
+  each_rules_somebody_out(outlook, found.clues) and every guest in 0..outlook.size() {
+    fits_all(outlook, guest, found.clues) == (guest == found.reader)
+  }
+}
+
+// `outlook` is the reunion as the writer sees it.
+fn address(outlook: Reunion, tie: Tie, number: Size) -> Note {
+  claim describes_just_its_reader(outlook, result)
+  claim result.writer == tie.from and result.reader == tie.to and identical(result.tie, tie)
+
+  // The errands have the streams above 0.
+  var rng = random.stream(outlook.seed, -1 - number)
+  list = clues.describe(outlook, tie.to, errands.details(outlook, tie.to, edit rng))
+  Note {
+    writer: tie.from,
+    reader: tie.to,
+    tie,
+    clues: list,
+    fitting: clues.narrowing(outlook, list),
+  }
 }

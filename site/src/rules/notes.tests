@@ -35,7 +35,8 @@ test "with nobody to count, there's no note" {
   var couple = Family()
   for name in ["Ada", "May"] { _ = couple.add(Person { name, sex: :female }) }
   couple.marry(0, 1)
-  expect note(Reunion(couple, 0), each(0, 1, 2)) is none
+  (party, number) = (Reunion(couple, 0), each(0, 1, 2))
+  expect note(party, number) is none and not has_note(party, number)
 }
 
 // A plain model of the rule, which counts aloud.
@@ -62,7 +63,7 @@ test "a note's reader and relation are the model's, and its details narrow them 
   party = generate(each(1, 2, 19, 22, 24, 74, 19_325))
   for number in 0..24 {
     found = note(party, number) else panic("there's no note")
-    expect found.writer == errands.errand(party, number).target
+    expect found.writer == errands.errand(party, number).target and has_note(party, number)
     model = relatives_of(party.family, found.writer)
     expect counted_out(party, found.writer, model, [4, 5, 6][number % 3]) == found.reader
 
