@@ -1,5 +1,7 @@
 // The proofs stop at the rules, so these play notes on the page.
 import test_tabs { BrowserTab, css }
+import ../rules/clues
+import ../rules/reunion { generate }
 import ../views/helpers { card_stars, go_to_seat, open_at_errand, open_with_note }
 
 with test_tabs
@@ -236,4 +238,39 @@ test "if the errands start afresh, the note that was in hand waits to be picked 
   go_to_seat(tab, 2121)
   tab.click("Hand over the bread")
   expect tab.is_visible("Carry Liam's note")
+}
+
+test "nobody takes a note for missing just one detail, sharing a name or sitting alongside" {
+  set_time_limit(3m)
+  (family, nth) = each((1, 2), (24, 1), (40, 6), (311, 18))
+  guests = generate(family)
+  wanted = notes.note(guests, Size(nth - 1)) else panic("there's no note")
+  (reader, list) = (wanted.reader, wanted.clues)
+
+  var lookalikes = guests.family.ids().filter(
+    id => guests.person(id).full_name() == guests.person(reader).full_name()
+      or (Int(guests.seat(id)) - guests.seat(reader)).abs() == 1
+  )
+  outlook = guests.seen_by(wanted.writer)
+  for missed in 0..list.size {
+    others = clues.suspects(outlook, list[..missed] + list[missed + 1..])
+    if others.first_where(id => id != reader) is some(other) { lookalikes.push(other) }
+  }
+
+  lookalikes.retain(id => not [reader, wanted.writer, guests.player].has(id))
+  expect lookalikes.size > 2
+
+  tab = open_with_note(family, nth)
+  for id in lookalikes {
+    offer(tab, guests.seat(id) + 1)
+    expect tab.texts(css(".bubble")) == ["That's not for me!"] and heading(tab) != "Delivered!"
+  }
+
+  offer(tab, guests.seat(reader) + 1)
+  expect heading(tab) == "Delivered!" and card_stars(tab) == 1
+}
+
+test "no clicks or typing make the page panic once there are notes" {
+  set_time_limit(3m)
+  open_with_note(1, 2, errand: 7).run_random_steps(60)
 }
