@@ -5,6 +5,7 @@ import fnv
 import ./clues
 import ./errands { errand }
 import ./family { Id }
+import ./notes { note }
 import ./reunion { Reunion, generate }
 import ./seating
 
@@ -73,4 +74,18 @@ test "family 19325 keeps its first errand, though its branches have moved round 
   party = generate(19_325)
   expect party.seating != seating.by_birth(party.family)
   expect errand(party, 0).target == 972
+}
+
+// A checksum of the first two rounds of notes, whose stars are saved too.
+fn notes_of(seed: Int) -> u32 {
+  party = generate(seed)
+  checksum(List.filled_by(16, number => {
+    found = note(party, number) else panic("there's no note")
+    "{found.writer} to {found.reader}: {found.clues.map(clue => clues.words(clue)).join(", ")}"
+  }))
+}
+
+test notes_of {
+  1  => 3413723325
+  42 => 2604257967
 }
