@@ -36,9 +36,9 @@ It's written in Stet, whose pages are experimental, and has only been tried in C
 
 **An errand adds details until it describes just one guest.** It's proved that the target fits all of an errand's details, that nobody else does, that each detail rules somebody out, and that the target is never the player. It's proved that a guest fits a relation if any of their relationships has that name, and not otherwise. Whether a guest fits any other detail, and the words for it, are only tested, against a plain model. It's also only tested that the first detail is the closest relationship.
 
-**You can read every detail of an errand, or see that there are more and get to them.** In a window of at least 1024 by 640, an errand with up to six details after its relation shows whole. Wherever a detail is cut off, a **More details** button points toward it and scrolls there. This is only tested.
+**You can read every detail of an errand, or see that there are more and get to them.** In a window of at least 1024 by 640, an errand with up to six details after its relation shows whole. Wherever a detail is cut off, a **More details** button points toward it and scrolls there. The same goes for a note. This is only tested.
 
-**The guest's face is in view.** At the table, in windows down to 320 by 553, the bubble's words are whole, and it leaves the speaker's face and hair clear. If you zoom in until there's no room above the heads, it goes below them. A walk to a guest, as after a search, scrolls the table into view. Delivering a dish scrolls to **Next errand** instead. This is only tested.
+**The guest's face is in view.** At the table, in windows down to 320 by 553, the bubble's words are whole, and it leaves the speaker's face and hair clear. If you zoom in until there's no room above the heads, it goes below them. A walk to a guest, as after a search, scrolls the table into view. Delivering a dish scrolls to **Next errand** instead, and delivering a note to **Back to the errand**. This is only tested.
 
 **Directions are true.** It's proved that the words and the arrow point to the side where the target sits, that everyone but the target suggests somebody, and that whoever they suggest is at most half as many steps from the target. The rest of the words are only tested, against the model, and so is that five questions are enough.
 
@@ -46,19 +46,22 @@ It's written in Stet, whose pages are experimental, and has only been tried in C
 
 **A note describes just one guest, counting from its writer.** Successive errands' notes go 4, 5 and 6 steps. The reader is found among the guests that far from the writer, other than the player, who have the fewest marriages in their tie, by counting round them in seat order up to the writer's seat number.
 
-**Only the reader takes a note, and only once.**
+- It's proved that the reader fits all of a note's details, that nobody else does, not even the player, and that each detail rules somebody out. It's proved that the reader's closest tie to the writer has the right number of steps, and that the reader is neither the player nor the writer.
+- Which guest the count ends on is only tested, against the plain model. So are that the writer is whoever took the dish, that there's a note whenever there's somebody to count, that the first detail is the closest relationship, how many guests are said to fit and which are marked, and what a wrong guest says.
 
-**Nothing done with a note changes an errand or its stars, and older saves lose nothing.**
+**Only the reader takes a note, and only once.** It's proved that an offer delivers the note in hand just when the guest is its reader, and that an offer to its writer does nothing. A note that has arrived never changes, and can't be picked up again. Picking up and putting down change no note's hints or wrong guests, and a hint or an offer touches only the note in hand. The compiler checks that only the guest's card and the keys can make an offer. It's only tested that the page passes the right guests, that it saves the result, even with two tabs open, that nobody can be asked the way, and how many stars a note is worth.
 
-**Every family list, term and route agrees with the recorded parents and marriages.**
+**Nothing done with a note changes an errand or its stars, and older saves lose nothing.** Notes are saved under `notes`, and errands under `meals`, whose form hasn't changed. That carrying a note leaves `meals` as it was is only tested.
+
+**Every family list, term and route agrees with the recorded parents and marriages.** It's proved that a guest's list has all their recorded parents, spouses and children, everyone who shares a parent with them, and no other guest. It's proved that a note's line from writer to reader is a true tie. The list's order and terms are only tested, against the model. So are a route's words, by following them through the records.
 
 **Noses and hair are inherited.** It's proved, whatever the seed, that each child in the family has the nose, the hair color and the hair texture of one recorded parent or the other. Freckles, and the features that drift, are only tested.
 
-**A link always leads to the same family and errands,** which saved stars rely on. This is only tested: rules/links.tests has checksums of five families, and of 44 errands in each of seven.
+**A link always leads to the same family, errands and notes,** which saved stars rely on. This is only tested: rules/links.tests has checksums of five families, of 44 errands in each of seven, and of 16 notes in each of two.
 
 Everything else is only tested: the rest of the making of the family, what guests say, the camera, and what the page draws.
 
-The proofs are about calls that return, so they don't say that nothing panics. Those about lists of relationships and about directions also assume that `term`, `Tie.takes_detour` and `Reunion.tie` return.
+The proofs are about calls that return, so they don't say that nothing panics. Those about lists of relationships, directions and notes also assume that `term`, `Tie.takes_detour`, `Reunion.tie`, `fits` and the claims on `Reunion` return.
 
 ## Settled by the owner
 
@@ -74,12 +77,15 @@ The proofs are about calls that return, so they don't say that nothing panics. T
 - An errand for "your fourth cousin" counts everyone who is one, even if they're also something closer.
 - Those who marry in have no recorded parents. Now and then third or more distant cousins marry, and some guests marry twice, which makes half relatives.
 - The first four generations attend as portraits, and talk like anyone else.
+- A note that has arrived stays on the card until you go back to the errand, so a second press can't hand over a dish. The camera draws back to show its line on the tree. Greeting a guest who isn't on that line shows their line to you, as ever.
+- A note's marks are saved, since they were paid for. An errand's marks and directions are hidden while a note is in hand.
+- If the notes' save is damaged, only the notes start afresh, and the old text is kept under `notes.unread`. If the errands start afresh, each note comes back as it was once its dish has been delivered again.
 
 ## The code
 
-In site/src, rules/ has the family, kinship, seating and errands, with no vars or views. state/ has the vars, and views/ draws them. A family is made afresh from its seed at each visit, so a change to how the random numbers are used changes every family, and the errands that saved stars were for. rules/links.tests would catch that, or a new version of Stet that drew other numbers. The plain model of kinship is in rules/relatives.tests.
+In site/src, rules/ has the family, kinship, seating, errands and notes, with no vars or views. state/ has the vars, and views/ draws them. In state/, meal.stet has the errand, post.stet the note, and hand.stet chooses between the two. A family is made afresh from its seed at each visit, so a change to how the random numbers are used changes every family, and the errands that saved stars were for. rules/links.tests would catch that, or a new version of Stet that drew other numbers. The plain model of kinship is in rules/relatives.tests.
 
-It uses Stet's look, icons, dialog, combobox, shortcuts and tooltips, extra/gestures and the buttons of extra/zoomable. These parts were left:
+It uses Stet's look, icons, dialog, combobox, shortcuts and tooltips, extra/data_table, extra/gestures and the buttons of extra/zoomable. These parts were left:
 
 - `Zoomable` scales a whole picture evenly, and this one has to stretch only sideways and change what it draws.
 - extra/tree_view is an outline in which each item has one parent. This tree has two for each child, and has to line up with the seats.
