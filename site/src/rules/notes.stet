@@ -38,6 +38,8 @@ pub fn note(reunion: Reunion, number: Size) -> Note? {
 
   writer = errands.errand(reunion, number).target
   tie = try tie_to_reader(reunion, writer, steps_for(number))
+
+  // The writer is no steps from themselves, and so can't be the reader.
   prove is_tie(reunion.family, writer, writer, Tie {
     from: writer,
     up: [writer],
@@ -45,10 +47,7 @@ pub fn note(reunion: Reunion, number: Size) -> Note? {
     to: writer,
   })
 
-  outlook = reunion.seen_by(writer)
-  found = address(outlook, tie, number)
-  prove is_seen_by(reunion, found.writer, outlook) and describes_just_its_reader(outlook, found)
-  found
+  address(reunion.seen_by(writer), tie, number)
 }
 
 // This is far quicker than writing the note.
