@@ -137,7 +137,7 @@ test "every button is whole and on the screen, on each side of where the layout 
         expect 0.0 <= button.x and button.x + button.width <= F64(width)
       }
 
-      for place in 1..=3 {
+      for place in 1..=4 {
         expect not tab.overflows_horizontally(css(".choices button:nth-child({place})"))
       }
     }
