@@ -16,6 +16,7 @@ It's written in Stet, whose pages are experimental, and has only been tried in C
 - **Family**, on any guest's card or your own, lists their parents, spouses, siblings and children, and walks to whichever you press. It's free.
 - Whoever takes a dish writes a note to a relative, which you may carry then, or later from **Notes**. You can't ask the way. A note is worth three stars. Each wrong guest costs one, and so does each of its two hints, the first time only, down to one star.
 - On the tree, color the branches by kinship, hair or noses, to watch a feature run down a family.
+- **Leave out colors**, at the top of **How to play**, is for a player who can't tell them apart. While it's checked, errands, notes and wrong guests never give the color of clothes or hair, and use other details instead. It's free, and the browser keeps it as one choice for all families and tabs.
 - After eight errands there's a toast, and then as many more as you like.
 - `?` lists the keys. An address such as `?family=42` always leads to the same family, and the browser keeps your progress with each.
 
@@ -35,6 +36,10 @@ It's written in Stet, whose pages are experimental, and has only been tried in C
 - Putting a tie into English is only tested. Every blood term in eight generations is compared with a chart that was written by hand. In several whole families, every relation of the player's, and of people who married oddly, is compared with a plain model.
 
 **An errand adds details until it describes just one guest.** It's proved that the target fits all of an errand's details, that nobody else does, that each detail rules somebody out, and that the target is never the player. It's proved that a guest fits a relation if any of their relationships has that name, and not otherwise. Whether a guest fits any other detail, and the words for it, are only tested, against a plain model. It's also only tested that the first detail is the closest relationship.
+
+**With colors left out, no detail or refusal gives the color of clothes or hair.** The other details keep their order, and are added until just one guest fits. Guests, their cards and the tree keep their colors.
+
+**Leaving colors out never changes whom an errand or a note is for, or its stars, and loses nothing that's saved.**
 
 **You can read every detail of an errand, or see that there are more and get to them.** In a window of at least 1024 by 640, an errand with up to six details after its relation shows whole. Wherever a detail is cut off, a **More details** button points toward it and scrolls there. The same goes for a note. This is only tested.
 
