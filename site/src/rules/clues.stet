@@ -18,6 +18,11 @@ pub type Clue =
   | name(Text)
   | seat(Seat)
 
+// Whether a description may give the color of somebody's clothes or hair.
+pub type Colors = included | left_out
+
+pub fn is_color(clue: Clue) -> Bool { clue is :hair_color(_) | :outfit(_) }
+
 // A guest fits a relation even if they also have a closer one, so no reading of an errand finds
 // a second guest.
 pub fn fits(reunion: Reunion, guest: Id, clue: Clue) -> Bool {

@@ -1,6 +1,6 @@
 // The errands of the meal. They begin close to home, and go on for as long as the player likes.
 import random { Rng }
-import ./clues { Clue, each_rules_somebody_out, fits_all }
+import ./clues { Clue, Colors, each_rules_somebody_out, fits_all }
 import ./family { Id }
 import ./looks { pick }
 import ./reunion { Reunion }
@@ -23,7 +23,7 @@ pub fn dish_for(number: Size) -> Dish { Dish.all[number % Dish.all.size] }
 pub data Errand { dish: Dish, target: Id, clues: List<Clue> }
 
 // Errands are numbered from 0, and a reunion always has the same ones.
-pub fn errand(reunion: Reunion, number: Size) -> Errand {
+pub fn errand(reunion: Reunion, number: Size, colors: Colors = :included) -> Errand {
   // The player can't hand a dish to herself, so such an errand could never be finished.
   claim result.target < reunion.size() and result.target != reunion.player
   claim each_rules_somebody_out(reunion, result.clues)
@@ -36,7 +36,7 @@ pub fn errand(reunion: Reunion, number: Size) -> Errand {
   Errand {
     dish: dish_for(number),
     target,
-    clues: clues.describe(reunion, target, details(reunion, target, edit rng)),
+    clues: clues.describe(reunion, target, details(reunion, target, colors, edit rng)),
   }
 }
 
@@ -69,12 +69,15 @@ fn nearest_few(reunion: Reunion, guests: [Id]) -> List<Id> {
 
 // The relation always comes first. A crowded errand gets as far as naming a grandparent, which
 // says where along the table to look.
-pub fn details(reunion: Reunion, target: Id, edit rng: Rng) -> List<Clue> {
+pub fn details(reunion: Reunion, target: Id, colors: Colors, edit rng: Rng) -> List<Clue> {
   var found = clues.appearance(reunion, target)
   rng.shuffle(edit found)
   if grandparent(reunion, target) is some(elder) {
     found.insert(2, :grandparent(reunion.person(elder).full_name()))
   }
+
+  // This comes last, so that the other details are in the same order either way.
+  if colors == :left_out { found.retain(clue => not clues.is_color(clue)) }
 
   [Clue.relation(reunion.relations[target][0])] + found + [Clue.name(reunion.person(target).name)]
 }

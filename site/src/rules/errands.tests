@@ -5,8 +5,9 @@ import ./speech
 
 test "an errand begins with the closest relation, and each detail narrows it, down to one guest" {
   party = generate(each(1..=4))
+  colors = each(Colors.all)
   for number in 0..30 {
-    job = errand(party, number)
+    job = errand(party, number, colors)
     expect job.target != party.player
     expect job.clues[0] == :relation(party.term(party.player, job.target))
     expect clues.suspects(party, job.clues) == [job.target]
@@ -64,9 +65,10 @@ fn truths(party: Reunion, id: Id, relations: [Relation]) -> List<Text> {
 // In family 19, some guests have the same full name. In 22 and 74, some are related in many ways.
 test "the words of an errand are true of its target, and of nobody else" {
   party = generate(each(1, 19, 22, 74))
+  colors = each(Colors.all)
   all_truths = truths_of_everyone(party)
   for number in 0..60 {
-    job = errand(party, number)
+    job = errand(party, number, colors)
     var fitting = party.family.ids()
     for i, clue in job.clues {
       said = clues.words(clue)
@@ -93,9 +95,10 @@ test "each detail of a guest's looks fits just those of whom its words are true"
 
 test "a wrong guest gives the first detail that isn't true of them" {
   party = generate(22)
+  colors = each(Colors.all)
   all_truths = truths_of_everyone(party)
   for number in 0..13 {
-    job = errand(party, number)
+    job = errand(party, number, colors)
     said = job.clues.map(clue => clues.words(clue))
     for guest in 0..party.size() by 7 {
       if guest == job.target or guest == party.player { continue }

@@ -1,6 +1,6 @@
 // Whoever takes a dish writes a note to a relative, its reader.
 import random
-import ./clues { Clue, each_rules_somebody_out, fits_all }
+import ./clues { Clue, Colors, each_rules_somebody_out, fits_all }
 import ./errands
 import ./family { Id }
 import ./kinship { Tie, is_tie }
@@ -17,7 +17,7 @@ pub data Note {
 }
 
 // A note has its errand's number. There's none if nobody is the right distance from the writer.
-pub fn note(reunion: Reunion, number: Size) -> Note? {
+pub fn note(reunion: Reunion, number: Size, colors: Colors = :included) -> Note? {
   claim if result is some(found) {
     any outlook: Reunion {
       is_seen_by(reunion, found.writer, outlook) and describes_just_its_reader(outlook, found)
@@ -47,7 +47,7 @@ pub fn note(reunion: Reunion, number: Size) -> Note? {
     to: writer,
   })
 
-  address(reunion.seen_by(writer), tie, number)
+  address(reunion.seen_by(writer), tie, number, colors)
 }
 
 // This is far quicker than writing the note.
@@ -111,13 +111,13 @@ spec fn describes_just_its_reader(outlook: Reunion, found: Note) -> Bool {
 }
 
 // `outlook` is the reunion as the writer sees it.
-fn address(outlook: Reunion, tie: Tie, number: Size) -> Note {
+fn address(outlook: Reunion, tie: Tie, number: Size, colors: Colors) -> Note {
   claim describes_just_its_reader(outlook, result)
   claim result.writer == tie.from and result.reader == tie.to and identical(result.tie, tie)
 
   // The errands have the streams above 0.
   var rng = random.stream(outlook.seed, -1 - number)
-  list = clues.describe(outlook, tie.to, errands.details(outlook, tie.to, edit rng))
+  list = clues.describe(outlook, tie.to, errands.details(outlook, tie.to, colors, edit rng))
   Note {
     writer: tie.from,
     reader: tie.to,
