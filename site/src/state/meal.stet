@@ -10,6 +10,7 @@ import ../rules/speech
 import ./party
 import ./talk { Reply }
 import ./viewport
+import ./wording
 
 data Saved { by_seed: Map<Int, Progress> = Map() }
 Saved is Json
@@ -18,7 +19,7 @@ live store = storage.slot("meals", Saved {})
 
 pub live progress = @store.value.by_seed.get(party.seed) else Progress()
 live number = @progress.errand
-pub live errand = errands.errand(party.reunion, @number)
+pub live errand = errands.errand(party.reunion, @number, wording.colors)
 
 // Another tab may have moved on to a later errand, which a press in this one wasn't meant for.
 fn change(step: pure fn(edit Progress)) {
@@ -84,14 +85,15 @@ pub fn take_next_errand() {
 // Everyone who has the relation that the errand names. The player can have them marked.
 pub live candidates = clues.suspects(party.reunion, @errand.clues[..1])
 
-var marking: errands.Errand? = none
-pub live is_marking = @marking == @errand and not @progress.is_delivered()
+// The marks go by the family's seed and the errand's number, so they outlast a change of wording.
+var marking: (Int, Size)? = none
+pub live is_marking = @marking == (party.seed, @number) and not @progress.is_delivered()
 
 pub fn toggle_marks() {
   if @is_marking {
     @marking = none
   } else {
-    @marking = @errand
+    @marking = (party.seed, @number)
     talk.show_on_tree(@candidates + [party.reunion.player])
   }
 }

@@ -9,6 +9,7 @@ import ../rules/speech
 import ./meal
 import ./party
 import ./talk { Reply }
+import ./wording
 
 data SavedNotes { by_seed: Map<Int, Satchel> = Map() }
 SavedNotes is Json
@@ -25,7 +26,7 @@ pub live number: Size? = if @satchel.in_hand is some(held) and held < meal.progr
 }
 
 pub live note: Note? = if @number is some(number) {
-  notes.note(party.reunion, number)
+  notes.note(party.reunion, number, wording.colors)
 } else {
   none
 }

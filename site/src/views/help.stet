@@ -1,6 +1,7 @@
 import widgets/dialog
 import widgets/shortcuts
 import ../state/commands
+import ../state/wording
 
 pub view Help() {
   <dialog.Dialog class="help" aria-label="How to play" on.close={commands.close_help()}>
@@ -8,6 +9,7 @@ pub view Help() {
       <h2>"How to play"</h2>
       <button autofocus on.click={commands.close_help()}>"Back to the table"</button>
     </header>
+    <ColorsBox/>
     <div class="sections">
       <section>
         <h3>"Errands"</h3>
@@ -47,4 +49,20 @@ pub view Help() {
       <section><h3>"Keys"</h3><shortcuts.Sheet commands={commands.all}/></section>
     </div>
   </dialog.Dialog>
+}
+
+view ColorsBox() {
+  <label class="colors">
+    <input
+      type="checkbox"
+      aria-labelledby="colors-name"
+      aria-describedby="colors-effect"
+      checked={wording.colors == :left_out}
+      on.change={wording.leave_out_colors(checked)}
+    />
+    <span id="colors-name">"Leave out colors"</span>
+    <small id="colors-effect">
+      "Errands, notes and wrong guests won't mention the color of anyone's clothes or hair."
+    </small>
+  </label>
 }
