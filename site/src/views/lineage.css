@@ -1,6 +1,5 @@
 .lineage {
   --avatar-size: 40px;
-  --link: 2px solid #b7a37e;
   display: flex;
   flex: none;
   align-items: center;
@@ -13,12 +12,13 @@ ol { display: grid; grid-template-columns: repeat(var(--columns), minmax(0, 58px
 li { position: relative }
 
 /* Each face is joined to the one on its left, and a bracket joins the two lines. */
-li::before { content: ""; position: absolute; top: calc(var(--avatar-size) / 2); left: -50%; width: 100%; border-top: var(--link) }
-li:first-child::before { left: -8px; width: 50% }
-li.by-marriage::before { border-top: 5px double var(--wine); margin-top: -2px }
+.lineage, .chain { --link: 2px solid #b7a37e }
+.join { position: absolute; top: calc(var(--avatar-size) / 2); left: -50%; width: 100%; border-top: var(--link) }
+li:first-child .join { left: -8px; width: 50% }
+.by-marriage .join { border-top: 5px double var(--wine); margin-top: -2px }
 
 .chain { flex: none; justify-content: center; margin-block: 4px; --avatar-size: min(36px, 8.5vw) }
-.chain li:first-child::before { content: none }
+.chain li:first-child .join { display: none }
 
 .lines:has(ol + ol)::before {
   content: "";

@@ -29,18 +29,24 @@ pub view Chain(tie: Tie, label: Str) {
 
   <ol class="chain" aria-label={label} style.--columns="{@path.size}">
     for place, id in @path key id {
-      <li class.by-marriage={place > 0 and party.reunion.family.spouses[id].has(@path[place - 1])}>
-        <Relative id={id}/>
-      </li>
+      <Step
+        id={id}
+        is_by_marriage={place > 0 and party.reunion.family.spouses[id].has(@path[place - 1])}
+      />
     }
   </ol>
 }
 
 view Descent(label: Str, line: Line, spouse: Id? = none) {
   <ol aria-label={label}>
-    for id in line[..line.size - 1].reversed() { <li><Relative id={id}/></li> }
-    if spouse is some(id) { <li class="by-marriage"><Relative id={id}/></li> }
+    for id in line[..line.size - 1].reversed() { <Step id={id}/> }
+    if spouse is some(id) { <Step id={id} is_by_marriage={true}/> }
   </ol>
+}
+
+// The line to the face on the left is an element, so that a test can measure it.
+view Step(id: Id, is_by_marriage: Bool = false) {
+  <li class.by-marriage={is_by_marriage}><span class="join"></span><Relative id={id}/></li>
 }
 
 view Relative(id: Id) {
