@@ -70,12 +70,27 @@ pub spec fn each_rules_somebody_out(reunion: Reunion, clues: [Clue]) -> Bool {
   }
 }
 
+// This lists what may be said, so a new kind of detail counts as a color until it's added here.
+pub spec fn has_no_colors(clues: [Clue]) -> Bool {
+  every clue in clues {
+    clue is :relation(_)
+      | :sex(_, _)
+      | :hair_texture(_)
+      | :nose(_)
+      | :glasses(_)
+      | :grandparent(_)
+      | :name(_)
+      | :seat(_)
+  }
+}
+
 // Takes each of the `details` in turn that's true of the target and rules somebody out. If they run
 // out too soon, the seat number settles it.
 pub fn describe(reunion: Reunion, target: Id, details: [Clue]) -> List<Clue> {
   require target < reunion.size()
   claim every guest in 0..reunion.size() { fits_all(reunion, guest, result) == (guest == target) }
   claim each_rules_somebody_out(reunion, result)
+  claim if has_no_colors(details) { has_no_colors(result) }
 
   var clues = List<Clue>(), others = reunion.family.ids().filter(guest => guest != target)
   for clue in details {
@@ -89,6 +104,7 @@ pub fn describe(reunion: Reunion, target: Id, details: [Clue]) -> List<Clue> {
     }
 
     invariant each_rules_somebody_out(reunion, clues)
+    invariant if has_no_colors(details) { has_no_colors(clues) }
 
     remaining = others.filter(guest => fits(reunion, guest, clue))
     if fits(reunion, target, clue) and remaining.size < others.size {

@@ -1,6 +1,6 @@
 // The errands of the meal. They begin close to home, and go on for as long as the player likes.
 import random { Rng }
-import ./clues { Clue, Colors, each_rules_somebody_out, fits_all }
+import ./clues { Clue, Colors, each_rules_somebody_out, fits_all, has_no_colors }
 import ./family { Id }
 import ./looks { pick }
 import ./reunion { Reunion }
@@ -31,12 +31,22 @@ pub fn errand(reunion: Reunion, number: Size, colors: Colors = :included) -> Err
     fits_all(reunion, guest, result.clues) == (guest == result.target)
   }
 
+  claim if colors == :left_out { has_no_colors(result.clues) }
+
   var rng = random.stream(reunion.seed, number + 1)
   target = choose_target(reunion, number, edit rng)
   Errand {
     dish: dish_for(number),
     target,
     clues: clues.describe(reunion, target, details(reunion, target, colors, edit rng)),
+  }
+}
+
+pub proof fn colors_change_no_target(reunion: Reunion, number: Size) {
+  claim if errand(reunion, number, :included) returns usual {
+    if errand(reunion, number, :left_out) returns plain {
+      plain.target == usual.target and plain.dish == usual.dish
+    }
   }
 }
 
@@ -70,6 +80,8 @@ fn nearest_few(reunion: Reunion, guests: [Id]) -> List<Id> {
 // The relation always comes first. A crowded errand gets as far as naming a grandparent, which
 // says where along the table to look.
 pub fn details(reunion: Reunion, target: Id, colors: Colors, edit rng: Rng) -> List<Clue> {
+  claim if colors == :left_out { has_no_colors(result) }
+
   var found = clues.appearance(reunion, target)
   rng.shuffle(edit found)
   if grandparent(reunion, target) is some(elder) {

@@ -1,6 +1,6 @@
 // Whoever takes a dish writes a note to a relative, its reader.
 import random
-import ./clues { Clue, Colors, each_rules_somebody_out, fits_all }
+import ./clues { Clue, Colors, each_rules_somebody_out, fits_all, has_no_colors }
 import ./errands
 import ./family { Id }
 import ./kinship { Tie, is_tie }
@@ -36,6 +36,8 @@ pub fn note(reunion: Reunion, number: Size, colors: Colors = :included) -> Note?
       and found.reader != found.writer
   }
 
+  claim if result is some(found) and colors == :left_out { has_no_colors(found.clues) }
+
   writer = errands.errand(reunion, number).target
   tie = try tie_to_reader(reunion, writer, steps_for(number))
 
@@ -48,6 +50,14 @@ pub fn note(reunion: Reunion, number: Size, colors: Colors = :included) -> Note?
   })
 
   address(reunion.seen_by(writer), tie, number, colors)
+}
+
+pub proof fn colors_change_no_reader(reunion: Reunion, number: Size) {
+  claim if note(reunion, number, :included) returns usual {
+    if note(reunion, number, :left_out) returns plain {
+      plain.map(it => (it.writer, it.reader)) == usual.map(it => (it.writer, it.reader))
+    }
+  }
 }
 
 // This is far quicker than writing the note.
@@ -114,6 +124,7 @@ spec fn describes_just_its_reader(outlook: Reunion, found: Note) -> Bool {
 fn address(outlook: Reunion, tie: Tie, number: Size, colors: Colors) -> Note {
   claim describes_just_its_reader(outlook, result)
   claim result.writer == tie.from and result.reader == tie.to and identical(result.tie, tie)
+  claim if colors == :left_out { has_no_colors(result.clues) }
 
   // The errands have the streams above 0.
   var rng = random.stream(outlook.seed, -1 - number)
