@@ -1,14 +1,10 @@
 // "Leave out colors", played on the page.
 import test_tabs { BrowserTab, css, open_tab }
-import ../views/helpers { card_stars, go_to_seat, open_at_errand, open_with_note }
+import ../views/helpers { card_stars, go_to_seat, open_at_errand, open_with_note, press_colors_box }
 
 with test_tabs
 
 const box = "Leave out colors"
-
-fn press_box(tab: BrowserTab) {
-  for label in ["How to play", box, "Back to the table"] { tab.click(label) }
-}
 
 fn is_box_checked(tab: BrowserTab) -> Bool {
   tab.click("How to play")
@@ -41,7 +37,7 @@ test "in an old save, the cake loses its blond hair, and Hal keeps his and takes
   set_time_limit(2m)
   tab = open_at_errand(1, 8)
   expect not is_box_checked(tab) and details(tab) == usual_cake
-  press_box(tab)
+  press_colors_box(tab)
   expect tab.is_visible("You have 660.") and details(tab) == plain_cake
   go_to_seat(tab, 907)
   expect tab.texts(css(".guest-card h2")) == ["Hal Tan seat 907"]
@@ -58,7 +54,7 @@ test "Willa gives her reason from the details that are shown, and costs just one
   tab.click("Hand over the gravy")
   expect reply(tab) == "“Close, but that's for someone who is wearing blue.”"
 
-  press_box(tab)
+  press_colors_box(tab)
   expect details(tab) == [
     "has no glasses 58 left",
     "has a button nose 28 left",
@@ -70,7 +66,7 @@ test "Willa gives her reason from the details that are shown, and costs just one
   tab.click("Hand over the gravy")
   expect card_stars(tab) == 2
 
-  press_box(tab)
+  press_colors_box(tab)
   expect details(tab).has("is wearing blue 3 left")
   go_to_seat(tab, 1109)
   tab.click("Hand over the gravy")
@@ -81,7 +77,7 @@ test "Willa gives her reason from the details that are shown, and costs just one
 test "Lily's note leads to Noor without colors" {
   set_time_limit(2m)
   tab = open_at_errand(7, 9)
-  press_box(tab)
+  press_colors_box(tab)
   tab.click("Notes")
   tab.click("Pick up note 8")
   expect tab.texts(css(".errand h2"))
@@ -104,7 +100,7 @@ test "an errand that has no color in it reads the same either way" {
     expect is_box_checked(tab) == is_checked
     expect details(tab)
       == ["has straight hair 27 left", "is a girl 6 left", "is a grandchild of Noor Bright 1 left"]
-    press_box(tab)
+    press_colors_box(tab)
   }
 }
 
@@ -112,14 +108,14 @@ test "the box is one choice for all visits, families and tabs" {
   set_time_limit(2m)
   (tab, other) = (open_tab("/?family=1"), open_at_errand(1, 8))
   expect details(other) == usual_cake
-  press_box(tab)
+  press_colors_box(tab)
   expect details(other) == plain_cake
   tab.reload()
   expect is_box_checked(tab)
   tab.visit("/?family=2")
   tab.click("How to play")
   expect tab.is_checked(box)
-  press_box(other)
+  press_colors_box(other)
   expect not tab.is_checked(box) and details(other) == usual_cake
 }
 
@@ -131,7 +127,7 @@ test "the box leaves an errand's marks, directions, stars and save as they were"
   for label in ["Hand over the cake", "Ask the way"] { tab.click(label) }
   before = (reply(tab), tab.attribute(css(".ticks"), "d"), saves(tab))
   for expected in [plain_cake, usual_cake] {
-    press_box(tab)
+    press_colors_box(tab)
     expect details(tab) == expected and tab.is_visible("Clear the marks") and card_stars(tab) == 2
     expect (reply(tab), tab.attribute(css(".ticks"), "d"), saves(tab)) == before
   }
@@ -147,7 +143,7 @@ test "the box rewords a note in hand and its refusal, and leaves its hints and s
   expect reply(tab) == "“Close, but that's for someone who is wearing purple.”"
   before = (tab.attribute(css(".ticks"), "d"), saves(tab))
 
-  press_box(tab)
+  press_colors_box(tab)
   expect details(tab) == [
     "has straight hair 7 left",
     "wears glasses 3 left",
@@ -157,7 +153,7 @@ test "the box rewords a note in hand and its refusal, and leaves its hints and s
   expect reply(tab) == "“Close, but that's for someone who wears glasses.”"
   expect (tab.attribute(css(".ticks"), "d"), saves(tab)) == before
 
-  press_box(tab)
+  press_colors_box(tab)
   expect (details(tab), reply(tab)) == usual and tab.is_visible("Clear the marks")
 }
 
@@ -167,7 +163,7 @@ test "if the box's own save is damaged, it starts clear and the errands are kept
   tab.store(:local, "leave_out_colors", "damaged")
   tab.reload()
   expect not is_box_checked(tab) and details(tab) == usual_cake
-  press_box(tab)
+  press_colors_box(tab)
   expect details(tab) == plain_cake
 }
 
@@ -175,6 +171,6 @@ test "the box takes effect even if the browser has no room to keep it" {
   set_time_limit(2m)
   tab = open_at_errand(1, 8)
   tab.set_storage_full(true)
-  press_box(tab)
+  press_colors_box(tab)
   expect is_box_checked(tab) and details(tab) == plain_cake
 }

@@ -2,7 +2,7 @@
 import test_tabs { BrowserTab, css, open_tab, role, wait }
 import ./helpers {
   card_stars, chosen_head, go_to_seat, is_in_window, is_inside, open_at_errand, open_with_note,
-  skip_to_errand,
+  press_colors_box, skip_to_errand,
 }
 
 with test_tabs
@@ -362,6 +362,39 @@ test "the wordiest notes of up to six details show whole on any laptop, and thei
   tab.resize(1024, 640)
   tab.click("Spell it out")
   expect unreadable(tab, "li, .spelled-out") == 0
+}
+
+// These are the wordiest of the same errands and notes, once their colors are left out.
+test "without colors, up to six details still show whole on any laptop" {
+  set_time_limit(3m)
+  (is_note, family, number) = each(
+    (false, 145, 33),
+    (false, 560, 8),
+    (false, 276, 38),
+    (true, 69, 15),
+    (true, 233, 24),
+    (true, 261, 24),
+  )
+  tab = if is_note { open_with_note(family, number) } else { open_at_errand(family, number) }
+  press_colors_box(tab)
+  tab.press("left")
+  expect tab.count(css(".errand li")) == 6
+  for (width, height) in laptop_windows {
+    tab.resize(width, height)
+    expect unreadable(tab, "header, h2, p, li") == 0
+  }
+}
+
+// This window has room for three of the cake's details, but not for four.
+test "the sign comes and goes as the box makes a phone's details longer or shorter" {
+  set_time_limit(2m)
+  tab = open_at_errand(1, 8)
+  tab.resize(320, 590)
+  tab.press("left")
+  for is_cut_off in [true, false, true] {
+    expect expect_true_sign(tab) == is_cut_off
+    press_colors_box(tab)
+  }
 }
 
 test "in any window, the sign shows just when one of a note's eight details doesn't" {

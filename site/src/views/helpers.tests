@@ -46,3 +46,7 @@ pub fn open_with_note(family: Int, number: Int, errand: Int? = none) -> BrowserT
 }
 
 pub fn card_stars(tab: BrowserTab) -> Int { tab.count(css(".errand .stars > :not(.lost)")) }
+
+pub fn press_colors_box(tab: BrowserTab) {
+  for label in ["How to play", "Leave out colors", "Back to the table"] { tab.click(label) }
+}
