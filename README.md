@@ -39,7 +39,10 @@ It's written in Stet, whose pages are experimental, and has only been tried in C
 
 **With colors left out, no detail or refusal gives the color of clothes or hair.** The other details keep their order, and are added until just one guest fits. Guests, their cards and the tree keep their colors.
 
-**Leaving colors out never changes whom an errand or a note is for, or its stars, and loses nothing that's saved.**
+- It's proved that no detail of such an errand or note is about hair color or clothes. All that's proved of errands and notes above and below holds either way.
+- The words of details and refusals are only tested. So are the details' order, the numbers beside them, that an errand or note with no color in it reads the same either way, and that the page follows the box at once, in every tab.
+
+**Leaving colors out never changes whom an errand or a note is for, or its stars, and loses nothing that's saved.** It's proved that an errand has the same dish and target either way, and a note the same writer and reader. The box is saved by itself, under `leave_out_colors`. That it leaves stars, marks, `meals` and `notes` as they were is only tested.
 
 **You can read every detail of an errand, or see that there are more and get to them.** In a window of at least 1024 by 640, an errand with up to six details after its relation shows whole. Wherever a detail is cut off, a **More details** button points toward it and scrolls there. The same goes for a note. This is only tested.
 
@@ -84,11 +87,13 @@ The proofs are about calls that return, so they don't say that nothing panics. T
 - The first four generations attend as portraits, and talk like anyone else.
 - A note that has arrived stays on the card until you go back to the errand, so a second press can't hand over a dish. The camera draws back to show its line on the tree. Greeting a guest who isn't on that line shows their line to you, as ever.
 - A note's marks are saved, since they were paid for. An errand's marks and directions are hidden while a note is in hand.
+- With colors left out, an errand or note goes on to the details that it would have given next, and so is likelier to end with a first name, or now and then a seat number.
+- If the box's save is damaged, the box starts clear.
 - If the notes' save is damaged, only the notes start afresh, and the old text is kept under `notes.unread`. If the errands start afresh, each note comes back as it was once its dish has been delivered again.
 
 ## The code
 
-In site/src, rules/ has the family, kinship, seating, errands and notes, with no vars or views. state/ has the vars, and views/ draws them. In state/, meal.stet has the errand, post.stet the note, and hand.stet chooses between the two. A family is made afresh from its seed at each visit, so a change to how the random numbers are used changes every family, and the errands that saved stars were for. rules/links.tests would catch that, or a new version of Stet that drew other numbers. The plain model of kinship is in rules/relatives.tests.
+In site/src, rules/ has the family, kinship, seating, errands and notes, with no vars or views. state/ has the vars, and views/ draws them. In state/, meal.stet has the errand, post.stet the note, and hand.stet chooses between the two. wording.stet has the choice to leave out colors. A family is made afresh from its seed at each visit, so a change to how the random numbers are used changes every family, and the errands that saved stars were for. rules/links.tests would catch that, or a new version of Stet that drew other numbers. The plain model of kinship is in rules/relatives.tests.
 
 It uses Stet's look, icons, dialog, combobox, shortcuts and tooltips, extra/data_table, extra/gestures and the buttons of extra/zoomable. These parts were left:
 
