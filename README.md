@@ -22,54 +22,87 @@ It's written in Stet, whose pages are experimental, and has only been tried in C
 
 ## The rules that it keeps
 
+Each rule says which part of it is proved. The proofs stop short of the page, so these are only tested, for every rule:
+
+- that the page hands the proved code the right guests, and shows what it answers
+- the English of relationships, details, refusals and routes
+- how many stars an errand or a note is worth
+- saving, even with two tabs open
+
+### The family
+
 **Nobody is their own ancestor.** This is proved for any family. It rests on nobody being recorded before their parents.
 
-**Nobody has two seats.** It's proved that every guest has just one seat, and every seat just one guest. That close kin sit near one another is only tested.
+**Nobody has two seats.** It's proved that every guest has just one seat, and every seat just one guest. That most close kin sit near one another is only tested.
 
 **The table runs far to both sides.** At least 200 guests sit to each side of the player. In about one family in 1,000 the founders' children sit out of their order of birth to make it so. This is only tested.
 
-**Every relationship is worked out from the records, and the closest is given.** A *tie* is two lines of recorded parents that meet at one ancestor, with perhaps a marriage at either end.
+**Noses and hair are inherited.** It's proved, in every family, that each child is born with a nose, a hair color and a hair texture that one parent or the other was born with. The whole fifth generation has since gone white, and errands and cards go by today's color. Freckles, and the features that drift, are only tested.
 
-- It's proved that any two guests have a tie, whatever the seed, that the tie which is found is a true one, and that no true tie has fewer steps, where a step goes to a parent, a child or a spouse. Between ties of equal length, the one with fewer marriages wins, and then a full relative comes before a half one.
+**Every relationship is worked out from the records, and the closest is given.** A *tie* between two guests goes up through recorded parents to a shared ancestor, and down again. It may have a marriage at either end, but not in the middle, so your brother's wife's mother is named as a distant cousin if she is one. A *step* goes to a parent, a child or a spouse.
+
+- It's proved that any two guests in any family have a tie, that the one which is found is true, and that no tie has fewer steps. Between ties of equal length, the one with fewer marriages wins, and then a full relative comes before a half one.
 - It's proved that a tie is a half one just when its two lines come down from different couples, however distant it is.
-- It's proved that a guest's list of relationships to the player names every true tie and nothing else, apart from *detours*, such as the one that would make sisters cousins. A tie by blood is a detour only if it passes through somebody twice. Which ties by marriage are detours is only tested. So are how often a term comes up in the list, and that it begins with the closest.
-- Putting a tie into English is only tested. Every blood term in eight generations is compared with a chart that was written by hand. In several whole families, every relation of the player's, and of people who married oddly, is compared with a plain model.
+- A guest's card lists all their relationships to the player, apart from *detours*, such as the tie through a grandmother that would make sisters cousins. It's proved that the list has only true ties, and misses none but detours. It's proved that a tie by blood is dropped as a detour only if it passes through somebody twice.
+- It's only tested that detours really are dropped, which ties by marriage count as detours, how often a term comes up in the list, and that the list begins with the closest.
+- To test the English, every blood term in eight generations is compared with a chart that was written by hand. In several whole families, every relation of the player's, and of people who married oddly, is compared with a plain model: a second, simpler program that works out kinship.
 
-**An errand adds details until it describes just one guest.** It's proved that the target fits all of an errand's details, that nobody else does, that each detail rules somebody out, and that the target is never the player. It's proved that a guest fits a relation if any of their relationships has that name, and not otherwise. Whether a guest fits any other detail, and the words for it, are only tested, against a plain model. It's also only tested that the first detail is the closest relationship.
+**Every family list, term and route agrees with the recorded parents and marriages.** It's proved that a guest's **Family** list has all their recorded parents, spouses and children, everyone who shares a parent with them, and no other guest. It's proved that a note's line from writer to reader is a true tie. The list's order is only tested.
+
+### Errands
+
+**An errand adds details until it describes just one guest,** its *target*.
+
+- It's proved that the target fits all of the details, that nobody else does, that each detail rules somebody out, and that the target is never the player.
+- It's proved that a guest fits a relation, such as "your fourth cousin", just when one of their relationships has that name.
+- It's only tested who fits any other detail, such as "wears glasses", how many guests are said to be left, and that the errand names the target's closest relationship.
+
+**Directions are true.** It's proved that the words and the arrow point to the side where the target sits. It's proved that everyone but the target suggests somebody to go to, who is at most half as many steps from the target. The rest of the words are only tested, and so is that five questions are enough.
+
+**Only the target completes an errand.** It's proved that offering the dish completes an errand just when the guest is the target, and adds that errand's stars once. It's also proved that no errand is skipped, and that asking the way or taking the next errand never changes the stars already earned.
+
+The compiler checks that only the guest's card and the keys can offer a dish or a note. That it takes **Hand over** or its key to do so is only tested.
+
+### Notes
+
+**A note describes just one guest, counting from its writer.** That guest is its *reader*. The first note's reader is 4 steps from the writer, the next 5, the next 6, and then it's 4 again. To choose the reader, take the guests who are that far away, other than the player, and keep those whose tie has the fewest marriages. Then count round them in seat order, and stop at the writer's seat number.
+
+- It's proved that the reader fits all of the details, that nobody else does, not even the player, and that each detail rules somebody out. It's proved that the reader's closest tie to the writer has the right number of steps, and that the reader is neither the player nor the writer.
+- What's only tested of an errand's details is only tested of a note's too. So are which guest the count ends on, that the writer is whoever took the dish, that there's a note whenever there's somebody to count, and which guests are marked.
+
+**Only the reader takes a note, and only once.**
+
+- It's proved that an offer delivers the note in hand just when the guest is its reader, and that an offer to its writer does nothing.
+- It's proved that a note that has arrived never changes, and can't be picked up again.
+- It's proved that picking up and putting down change no note's hints or wrong guests, and that a hint or an offer touches only the note in hand.
+- It's only tested that you can't ask the way with a note in hand.
+
+**Nothing done with a note changes an errand or its stars, and older saves lose nothing.** Notes are saved under `notes`, and errands under `meals`, whose form hasn't changed. This is only tested.
+
+### Leaving out colors
 
 **With colors left out, no detail or refusal gives the color of clothes or hair.** The other details keep their order, and are added until just one guest fits. Guests, their cards and the tree keep their colors.
 
-- It's proved that no detail of such an errand or note is about hair color or clothes. All that's proved of errands and notes above and below holds either way.
-- The words of details and refusals are only tested. So are the details' order, the numbers beside them, that an errand or note with no color in it reads the same either way, and that the page follows the box at once, in every tab.
+- It's proved that no detail of such an errand or note is about hair color or clothes. All that's proved of errands and notes above holds either way.
+- It's only tested that refusals give no colors, that the details keep their order, that an errand or note with no color in it reads the same either way, and that the page follows the box at once, in every tab.
 
-**Leaving colors out never changes whom an errand or a note is for, or its stars, and loses nothing that's saved.** It's proved that an errand has the same dish and target either way, and a note the same writer and reader. The box is saved by itself, under `leave_out_colors`. That it leaves stars, marks, `meals` and `notes` as they were is only tested.
+**Leaving colors out never changes whom an errand or a note is for, or its stars, and loses nothing that's saved.** It's proved that an errand has the same dish and target either way, and a note the same writer and reader. The box is saved by itself, under `leave_out_colors`. That it leaves stars, marks and the other saves as they were is only tested.
 
-**You can read every detail of an errand, or see that there are more and get to them.** In a window of at least 1024 by 640, an errand with up to six details after its relation shows whole. Wherever a detail is cut off, a **More details** button points toward it and scrolls there. The same goes for a note. This is only tested.
+### The page and its links
 
-**The guest's face is in view.** At the table, in windows down to 320 by 553, the bubble's words are whole, and it leaves the speaker's face and hair clear. If you zoom in until there's no room above the heads, it goes below them. A walk to a guest, as after a search, scrolls the table into view. Delivering a dish scrolls to **Next errand** instead, and delivering a note to **Back to the errand**. This is only tested.
+These three rules are only tested.
 
-**Directions are true.** It's proved that the words and the arrow point to the side where the target sits, that everyone but the target suggests somebody, and that whoever they suggest is at most half as many steps from the target. The rest of the words are only tested, against the model, and so is that five questions are enough.
+**You can read every detail of an errand, or see that there are more and get to them.** In a window of at least 1024 by 640, an errand with up to six details after its relation shows whole. Wherever a detail is cut off, a **More details** button points toward it and scrolls there. The same goes for a note.
 
-**Only the target completes an errand.** It's proved that offering the dish completes an errand just when the guest is the target, and adds that errand's stars once. Asking the way and taking the next errand never touch the stars that have been earned, and no errand is skipped. The compiler checks that only the guest's card and the keys can make an offer. That it's just **Hand over** and its key that do is only tested. It's only tested that the page passes the right guest and target, that it saves the result, even with two tabs open, and how many stars an errand is worth. Those tests offer the dish to guests who miss just one detail, have the target's full name or sit in the next seat.
+**The guest's face is in view.** At the table, in windows down to 320 by 553, the bubble's words are whole, and it leaves the speaker's face and hair clear. If you zoom in until there's no room above the heads, it goes below them. A walk to a guest, as after a search, scrolls the table into view. Delivering a dish scrolls to **Next errand** instead, and delivering a note to **Back to the errand**.
 
-**A note describes just one guest, counting from its writer.** Successive errands' notes go 4, 5 and 6 steps. The reader is found among the guests that far from the writer, other than the player, who have the fewest marriages in their tie, by counting round them in seat order up to the writer's seat number.
+**A link always leads to the same family, errands and notes,** which saved stars rely on. rules/links.tests has checksums of five families, of 44 errands in each of seven, and of 16 notes in each of two.
 
-- It's proved that the reader fits all of a note's details, that nobody else does, not even the player, and that each detail rules somebody out. It's proved that the reader's closest tie to the writer has the right number of steps, and that the reader is neither the player nor the writer.
-- Which guest the count ends on is only tested, against the plain model. So are that the writer is whoever took the dish, that there's a note whenever there's somebody to count, that the first detail is the closest relationship, how many guests are said to fit and which are marked, and what a wrong guest says.
-
-**Only the reader takes a note, and only once.** It's proved that an offer delivers the note in hand just when the guest is its reader, and that an offer to its writer does nothing. A note that has arrived never changes, and can't be picked up again. Picking up and putting down change no note's hints or wrong guests, and a hint or an offer touches only the note in hand. The compiler checks that only the guest's card and the keys can make an offer. It's only tested that the page passes the right guests, that it saves the result, even with two tabs open, that nobody can be asked the way, and how many stars a note is worth.
-
-**Nothing done with a note changes an errand or its stars, and older saves lose nothing.** Notes are saved under `notes`, and errands under `meals`, whose form hasn't changed. That carrying a note leaves `meals` as it was is only tested.
-
-**Every family list, term and route agrees with the recorded parents and marriages.** It's proved that a guest's list has all their recorded parents, spouses and children, everyone who shares a parent with them, and no other guest. It's proved that a note's line from writer to reader is a true tie. The list's order and terms are only tested, against the model. So are a route's words, by following them through the records.
-
-**Noses and hair are inherited.** It's proved, whatever the seed, that each child in the family has the nose, the hair color and the hair texture of one recorded parent or the other. Freckles, and the features that drift, are only tested.
-
-**A link always leads to the same family, errands and notes,** which saved stars rely on. This is only tested: rules/links.tests has checksums of five families, of 44 errands in each of seven, and of 16 notes in each of two.
+### What else isn't proved
 
 Everything else is only tested: the rest of the making of the family, what guests say, the camera, and what the page draws.
 
-The proofs are about calls that return, so they don't say that nothing panics. Those about lists of relationships, directions and notes also assume that `term`, `Tie.takes_detour`, `Reunion.tie`, `fits` and the claims on `Reunion` return.
+The proofs don't rule out a panic, since they're about calls that return. Those about lists of relationships, directions and notes also assume that `term`, `Tie.takes_detour`, `Reunion.tie`, `fits` and the claims on `Reunion` return.
 
 ## Settled by the owner
 
