@@ -9,14 +9,18 @@ import tempfile
 import threading
 import time
 
-KEY_CODES = {"Enter": 13, "Escape": 27}
-
-# The browser decodes its own screenshot.
-DECODE = """async png => {
-  const picture = await createImageBitmap(new Blob([Uint8Array.from(atob(png), c => c.charCodeAt())]))
+# The browser decodes its own screenshot, and cuts the boxes out of it.
+CUT_OUT = """async (png, boxes) => {
+  const bytes = Uint8Array.from(atob(png), letter => letter.charCodeAt())
+  const picture = await createImageBitmap(new Blob([bytes]))
   const canvas = new OffscreenCanvas(picture.width, picture.height).getContext("2d")
   canvas.drawImage(picture, 0, 0)
-  return [picture.width, [...canvas.getImageData(0, 0, picture.width, picture.height).data]]
+  return boxes.map(box => {
+    const [left, top, width, height] = [box.x, box.y, box.width, box.height].map(Math.round)
+    const { data } = canvas.getImageData(left, top, width, height)
+    const color = at => [...data.slice(4 * at, 4 * at + 3)]
+    return Array.from(Array(height), (_, y) => Array.from(Array(width), (_, x) => color(y * width + x)))
+  })
 }"""
 
 
@@ -99,19 +103,24 @@ class Tab:
         features = [{"name": name, "value": value} for name, value in media.items()]
         self.call("Emulation.setEmulatedMedia", features=features)
 
-    def visit(self, family, meals=None, notes=None):
-        """Opens a family, with just this progress saved."""
+    def start_game(self):
+        """Opens family 1, with nothing saved."""
         self.call("Page.navigate", url=f"{self.origin}/icon.svg")
         self.wait_for("svg:root")
-        for key, progress in [("meals", meals), ("notes", notes)]:
-            save = json.dumps({"by_seed": [[family, progress or {}]]})
-            self.run("(key, save) => localStorage.setItem(key, save)", key, save)
-
-        self.call("Page.navigate", url=f"{self.origin}/?family={family}")
+        self.run("() => localStorage.clear()")
+        self.call("Page.navigate", url=f"{self.origin}/?family=1")
         self.wait_for(".errand")
 
+    def save(self, key, progress):
+        """Replaces the family's progress, as another tab would."""
+        self.run("""(key, newValue) => {
+          localStorage.setItem(key, newValue)
+          dispatchEvent(new StorageEvent("storage", { key, newValue, storageArea: localStorage }))
+        }""", key, json.dumps({"by_seed": [[1, progress]]}))
+        self.wait_for_drawing()
+
     def press(self, key):
-        code = KEY_CODES.get(key, 0)
+        code = 13 if key == "Enter" else 0
         for kind in ["keyDown", "keyUp"]:
             self.call("Input.dispatchKeyEvent", type=kind, key=key, windowsVirtualKeyCode=code)
 
@@ -132,10 +141,7 @@ class Tab:
         matches = "[...document.querySelectorAll(selector)]"
         return self.run(f"selector => {matches}.map(it => it.getBoundingClientRect().toJSON())", selector)
 
-    def pixels(self, box):
-        """What shows in a box, as rows of (red, green, blue)."""
-        clip = {side: round(box[side]) for side in ["x", "y", "width", "height"]}
-        png = self.call("Page.captureScreenshot", clip={**clip, "scale": 1})["data"]
-        width, values = self.run(DECODE, png)
-        colors = [tuple(values[at:at + 3]) for at in range(0, len(values), 4)]
-        return [colors[at:at + width] for at in range(0, len(colors), width)]
+    def pictures(self, boxes):
+        """What shows in each box, as rows of [red, green, blue]."""
+        png = self.call("Page.captureScreenshot", optimizeForSpeed=True)["data"]
+        return self.run(CUT_OUT, png, boxes)
