@@ -4,10 +4,11 @@ A web page about a reunion of some 3,000 guests, from eight generations of one m
 
 It's written in Stet, whose pages are experimental, and has only been tried in Chromium.
 
-    stet run --watch    # serves it at http://127.0.0.1:8080, with Node 22.15 or later
-    stet test           # runs the tests, the page's in Chromium
-    stet prove          # proves the claims
-    stet release        # writes the site to site/dist
+    stet run --watch       # serves it at http://127.0.0.1:8080, with Node 22.15 or later
+    stet test              # runs the tests, the page's in Chromium
+    stet test --scripts    # also runs test/themes.py, with Python 3.10 or later
+    stet prove             # proves the claims
+    stet release           # writes the site to site/dist
 
 ## How to play
 
@@ -90,7 +91,9 @@ The compiler checks that only the guest's card and the keys can offer a dish or 
 
 ### The page and its links
 
-These three rules are only tested.
+These rules are only tested.
+
+**The stars that you see are the stars that you have, in any theme.** An earned star is solid and a lost one is an outline, so they differ without color. In a high-contrast theme, the dots of the tree's legends still match their branches, and the strip below keeps its pins and marks. test/themes.py reads all this from pictures of the page, with Chromium's emulation of forced colors.
 
 **You can read every detail of an errand, or see that there are more and get to them.** In a window of at least 1024 by 640, an errand with up to six details after its relation shows whole. Wherever a detail is cut off, a **More details** button points toward it and scrolls there. The same goes for a note.
 

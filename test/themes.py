@@ -72,7 +72,7 @@ def check_every_score(tab):
     tab.start_game()
     for count, score in SCORES.items():
         refused = [5, 6][:3 - count]
-        for errand in [{"refused": refused}, {"earned": [count]}]:
+        for errand in [{"refused": refused}, {"refused": refused, "earned": [count]}]:
             tab.save("meals", errand)
             expect(f"the card for {errand}", stars(tab, "main"), [score])
 

@@ -16,7 +16,7 @@ header { display: flex; align-items: center; justify-content: space-between }
 p { margin: 0 }
 .number { color: var(--faded-ink); font-size: 0.72rem; font-weight: 600; letter-spacing: 0.08em; text-transform: uppercase }
 .stars { color: var(--gold); font-size: 1.15rem; line-height: 1; white-space: nowrap }
-.lost { color: var(--rule) }
+.lost { color: var(--faded-ink) }
 
 .order { display: flex; align-items: center; gap: 12px }
 h2 { margin: 0 0 2px; font: 400 1.05rem/1.15 var(--font-heading); letter-spacing: 0 }

@@ -227,6 +227,9 @@ pub view Stars(
   tip: Str = "Each wrong guest costs a star, and so does every second question.",
 ) {
   <span class="stars" role="img" aria-label="{count} of 3 stars" data-tip={tip}>
-    for star in 1..=3 { <span class.lost={star > count}>"★"</span> }
+    // They differ in shape, since a theme may make them all one color.
+    for star in 1..=3 {
+      if star <= count { <span>"★"</span> } else { <span class="lost">"☆"</span> }
+    }
   </span>
 }

@@ -16,6 +16,11 @@ svg { display: block; width: 100%; height: 100%; overflow: visible }
 /* It overhangs by half of its thumb, so that the thumb's middle lines up with the picture. */
 input { position: absolute; inset: -12px -8px; width: calc(100% + 16px); max-width: none; height: 38px; margin: 0; opacity: 0; cursor: pointer }
 
+@media (forced-colors: active) {
+  .pin { forced-color-adjust: none }
+  .ticks { stroke: CanvasText }
+}
+
 @media (max-width: 759px) {
   .overview { gap: 10px; padding-inline: 12px }
 }

@@ -50,6 +50,7 @@
   margin-right: 3px;
   border-radius: 50%;
   background: var(--branch);
+  forced-color-adjust: none; /* A high-contrast theme leaves the branches their colors too. */
 }
 
 .route, .route-edge { fill: none; stroke-linecap: round; vector-effect: non-scaling-stroke }
