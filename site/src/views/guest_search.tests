@@ -1,4 +1,4 @@
-import test_tabs { css, open_tab, wait }
+import test_tabs { BrowserTab, css, open_tab, wait }
 import ./helpers { chosen_head, go_to_seat, is_in_window, open_at_errand }
 
 with test_tabs
@@ -57,5 +57,38 @@ test "every way of walking to a guest ends with their head and their words in th
     wait(200ms)
     expect chosen_head(tab).all(part => is_in_window(tab, part))
     expect is_in_window(tab, tab.bounding_box(css(".bubble")))
+  }
+}
+
+fn listed(tab: BrowserTab, typed: Str) -> List<Text> {
+  tab.type("Find a guest", typed)
+  tab.texts(css(".match b"))
+}
+
+fn press_enter(tab: BrowserTab) -> Text {
+  tab.press("enter")
+  tab.texts(css(".guest-card h2")).join("")
+}
+
+test "Lena comes before Elena and Arlo before Barlow, and a surname goes by the nearest" {
+  set_time_limit(2m)
+  tab = open_at_errand(1, 1)
+  expect listed(tab, "lena goodwin") == ["Lena Goodwin", "Elena Goodwin"]
+  expect press_enter(tab) == "Lena Goodwin seat 1,148"
+  tab.type("Find a guest", "Arlo")
+  expect press_enter(tab) == "Arlo Oakes seat 2,183"
+  tab.type("Find a guest", "Goodwin")
+  expect press_enter(tab) == "Cecil Goodwin seat 2,190"
+}
+
+test "the four Adas come before the nearest Adams, however the name is typed" {
+  set_time_limit(2m)
+  tab = open_at_errand(3, 1)
+  for typed in ["Ada", "  ÁDA "] {
+    expect listed(tab, typed) == [
+      "Ada Bramble", "Ada Baptiste", "Ada Lark", "Ada Dubois", "Adam Nguyen", "Adam Nakano",
+      "Adam Wong", "Adam Oakes",
+    ]
+    expect press_enter(tab) == "Ada Bramble seat 421"
   }
 }
