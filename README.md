@@ -89,6 +89,13 @@ The compiler checks that only the guest's card and the keys can offer a dish or 
 
 **Leaving colors out never changes whom an errand or a note is for, or its stars, and loses nothing that's saved.** It's proved that an errand has the same dish and target either way, and a note the same writer and reader. The box is saved by itself, under `leave_out_colors`. That it leaves stars, marks and the other saves as they were is only tested.
 
+### Finding a guest
+
+**If a guest has exactly the first name or whole name that you type, Enter leads to a guest with that name.** Those guests are listed first, and then any others whose names contain what you typed, up to eight in all. Within each group, the nearest to your seat come first. Capitals, accents and spaces at either end don't matter, and a number finds that seat.
+
+- It's proved that if a guest has the name, so has the first who's listed. It's proved that only namesakes who sit at least as near come before such a guest, or crowd them out of the list.
+- It's only tested that capitals and accents are ignored, which other matches follow and in what order, that a number finds its seat, and that Enter takes the first.
+
 ### The page and its links
 
 These rules are only tested.
@@ -105,7 +112,7 @@ These rules are only tested.
 
 Everything else is only tested: the rest of the making of the family, what guests say, the camera, and what the page draws.
 
-The proofs don't rule out a panic, since they're about calls that return. Those about lists of relationships, directions and notes also assume that `term`, `Tie.takes_detour`, `Reunion.tie`, `fits` and the claims on `Reunion` return.
+The proofs don't rule out a panic, since they're about calls that return. Those about lists of relationships, directions, notes and the search also assume that `term`, `Tie.takes_detour`, `Reunion.tie`, `fits`, `fold` and the claims on `Reunion` return.
 
 ## Settled by the owner
 

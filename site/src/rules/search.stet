@@ -14,7 +14,8 @@ spec fn is_name_of(typed: Str, person: Person) -> Bool {
       or text_search.fold(query) == text_search.fold(person.full_name()))
 }
 
-// The guests who sit nearest to the player come first.
+// Guests who have exactly that name come before other matches. Within each group, those who sit
+// nearest to the player come first.
 pub fn find_guests(reunion: Reunion, typed: Str) -> List<Id> {
   // If a guest has the name, then so has the first who's listed, which is where Enter leads.
   claim every guest in 0..reunion.size() {
@@ -41,9 +42,18 @@ pub fn find_guests(reunion: Reunion, typed: Str) -> List<Id> {
     return if 1 <= number <= reunion.size() { [reunion.seating.guest_at[number - 1]] } else { [] }
   }
 
-  var found =
-    reunion.family.ids().filter(id => text_search.contains(reunion.person(id).full_name(), query))
-  found.sort_by(id => reunion.seats_from_player(id))
+  wanted = text_search.fold(query)
+  var found = reunion.family.ids().filter(id => {
+    person = reunion.person(id)
+    is_called(person, wanted) or text_search.contains(person.full_name(), query)
+  })
+
+  found.sort_by(id => (not is_called(reunion.person(id), wanted), reunion.seats_from_player(id)))
   found.truncate(most_matches)
   found
+}
+
+fn is_called(person: Person, folded_name: Str) -> Bool {
+  text_search.fold(person.name) == folded_name
+    or text_search.fold(person.full_name()) == folded_name
 }
