@@ -1,7 +1,8 @@
-import test_tabs { BrowserTab, css, open_tab, wait }
+import test_tabs { BoundingBox, BrowserTab, css, open_tab, wait }
 import ../rules/family { Family }
 import ../rules/kinship
 import ../rules/reunion { Reunion, generate }
+import ./helpers { card_stars, go_to_seat, open_with_note }
 
 with test_tabs
 
@@ -94,4 +95,45 @@ test "the route from Jade to her aunt Esme goes through their parents' branches"
   tab.click("Esme Honey")
   expect tab.attribute(css(".route"), "d")
     == "M2123 5c0 .7 -1.5 .3 -1.5 1M2131 4c0 .7 -8.5 .3 -8.5 1M2131 4c0 .7 -19.5 .3 -19.5 1"
+}
+
+fn numbers_in(tab: BrowserTab, selector: Str, attribute: Str) -> List<F64> {
+  if tab.count(css(selector)) == 0 { return [] }
+  var text = tab.attribute(css(selector), attribute) else panic("{selector} has no {attribute}")
+  for word in ["translate(", "scale(", ")", "M", "v"] { text = text.replace(word, " ") }
+  text.words().map(word => word.to_float() else panic("{word} isn't a number"))
+}
+
+// Each dot's path is three numbers: the middle of its seat, its generation and its length.
+fn dots_by_seat(tab: BrowserTab) -> Map<Int, BoundingBox> {
+  [left, top, per_seat, per_row] = numbers_in(tab, "g:has(> .marks)", "transform") else return Map()
+
+  stage = tab.bounding_box(css(".stage"))
+  Map.of(numbers_in(tab, ".marks", "d").chunks(3).list(), dot => {
+    (x, y) = (stage.x + left + dot[0] * per_seat, stage.y + top + dot[1] * per_row)
+    (dot[0].to_int_clamped() + 1, BoundingBox { x: x - 6.0, y: y - 6.0, width: 12.0, height: 12.0 })
+  })
+}
+
+// The seats whose dots have no face over them. What comes later in an SVG is painted on top.
+fn clear_dots(tab: BrowserTab) -> List<Int> {
+  if tab.count(css(".marks")) == 0 { return [] }
+  faces = tab.bounding_boxes(css(".stage :is(.marks, :has(.marks)) ~ * :is(.ring, .skin)"))
+  dots = dots_by_seat(tab)
+  dots.keys().filter(seat => not faces.any(face => face.overlaps(dots[seat]))).sorted()
+}
+
+test "Will's face hides none of the eight marks for Leah's note" {
+  set_time_limit(2m)
+  tab = open_with_note(1, 2)
+  tab.resize(1400, 840)
+  go_to_seat(tab, 2161)
+  tab.click("Mark them on the tree")
+  expect tab.texts(css(".relative.chosen")) == ["Will"]
+  expect clear_dots(tab) == [167, 2193, 2199, 2203, 2210, 2215, 2221, 2225]
+
+  go_to_seat(tab, 2225)
+  tab.click("Hand over the note")
+  expect tab.is_visible("Lara Goodwin, Leah's half-first cousin once removed, has the note.")
+  expect card_stars(tab) == 2
 }
