@@ -2,7 +2,7 @@ import test_tabs { BoundingBox, BrowserTab, css, open_tab, wait }
 import ../rules/family { Family }
 import ../rules/kinship
 import ../rules/reunion { Reunion, generate }
-import ./helpers { card_stars, go_to_seat, open_with_note }
+import ./helpers { card_stars, go_to_seat, open_at_errand, open_with_note }
 
 with test_tabs
 
@@ -136,4 +136,47 @@ test "Will's face hides none of the eight marks for Leah's note" {
   tab.click("Hand over the note")
   expect tab.is_visible("Lara Goodwin, Leah's half-first cousin once removed, has the note.")
   expect card_stars(tab) == 2
+}
+
+// The strip below the tree has a tick for each marked seat.
+fn marked_seats(tab: BrowserTab) -> List<Int> {
+  numbers_in(tab, ".ticks", "d").chunks(3).map(tick => tick[0].to_int_clamped() + 1)
+}
+
+fn face_of(party: Reunion, seat_number: Int) -> Text {
+  id = party.seating.guest_at[seat_number - 1]
+  if id == party.player { return ".relative.player" }
+  ".relative[data-tip=\"{party.person(id).full_name()}, your {party.relations[id][0]}\"]"
+}
+
+// A guest who has no face on the tree needs a clear dot. One who has a face needs a glow, and no
+// dot of their own on top of the looks that the details ask about.
+fn expect_every_mark_to_show(tab: BrowserTab, party: Reunion) {
+  clear = clear_dots(tab)
+  for seat in marked_seats(tab) {
+    face = face_of(party, seat)
+    has_face = tab.count(css(face)) > 0
+    expect (seat, clear.has(seat)) == (seat, not has_face)
+    if has_face { expect tab.count(css("{face} .glow")) > 0 }
+  }
+}
+
+test "no face hides a mark, whoever is greeted, in any window and from any distance" {
+  set_time_limit(4m)
+  (is_note, family, number) = each((true, 1, 2), (true, 13, 3), (false, 1, 1), (false, 3, 2))
+  party = generate(family)
+  tab = if is_note { open_with_note(family, number) } else { open_at_errand(family, number) }
+  tab.click("Mark them on the tree")
+  seats = marked_seats(tab)
+  expect seats.size > 1
+
+  // These are a marked guest, and the neighbor of another.
+  for (width, height, greeted) in [(1400, 840, seats[0]), (390, 844, seats[1] + 1)] {
+    tab.resize(width, height)
+    go_to_seat(tab, greeted)
+    for label in ["Zoom out", "Clear the marks", "Mark them on the tree", "Show all"] {
+      tab.press_in(label, "enter")
+      if label != "Clear the marks" { expect_every_mark_to_show(tab, party) }
+    }
+  }
 }
