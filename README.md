@@ -104,6 +104,8 @@ These rules are only tested.
 
 **You can read every detail of an errand, or see that there are more and get to them.** In a window of at least 1024 by 640, an errand with up to six details after its relation shows whole. Wherever a detail is cut off, a **More details** button points toward it and scrolls there. The same goes for a note.
 
+**No other guest's face hides a mark,** for a note or an errand. On the tree, a marked guest has a glow round their face, or a dot if their face isn't shown. Dots lie on top of any other faces, which can still be tapped, and marks may overlap one another.
+
 **The guest's face is in view.** At the table, in windows down to 320 by 553, the bubble's words are whole, and it leaves the speaker's face and hair clear. If you zoom in until there's no room above the heads, it goes below them. A walk to a guest, as after a search, scrolls the table into view. Delivering a dish scrolls to **Next errand** instead, and delivering a note to **Back to the errand**.
 
 **A link always leads to the same family, errands and notes,** which saved stars rely on. rules/links.tests has checksums of five families, of 44 errands in each of seven, and of 16 notes in each of two.

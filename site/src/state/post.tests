@@ -2,7 +2,7 @@
 import test_tabs { BrowserTab, css }
 import ../rules/clues
 import ../rules/reunion { generate }
-import ../views/helpers { card_stars, go_to_seat, open_at_errand, open_with_note }
+import ../views/helpers { card_stars, go_to_seat, marked_seats, open_at_errand, open_with_note }
 
 with test_tabs
 
@@ -110,13 +110,6 @@ test "the key for asking the way spends nothing while a note is in hand" {
   expect tab.has_text(css(".bubble"), "I'm your mother.") and saved(tab, "meals") == meals
 }
 
-// A mark is drawn at the middle of its seat, and seats count from 0 there.
-fn marked_seats(tab: BrowserTab) -> List<Int> {
-  if tab.count(css(".marks")) == 0 { return [] }
-  dots = tab.attribute(css(".marks"), "d") else panic("the marks have no path")
-  dots.split('M').list().filter_map(dot => dot.cut('.').0.to_int()).map(seat => seat + 1).sorted()
-}
-
 test "Cole's note has two hints, and each is paid for once" {
   set_time_limit(2m)
   tab = open_with_note(1, 5)
@@ -125,8 +118,9 @@ test "Cole's note has two hints, and each is paid for once" {
     and tab.is_visible("He has 4.")
   tab.click("Mark them on the tree")
   expect marked_seats(tab) == [2193, 2199, 2203, 2210]
+  expect tab.texts(css(".relative:has(.glow)")) == ["Toby", "Mei", "Nia", "Molly"]
   tab.click("Clear the marks")
-  expect marked_seats(tab) == [] and card_stars(tab) == 2
+  expect marked_seats(tab) == [] and tab.count(css(".marks, .glow")) == 0 and card_stars(tab) == 2
   tab.click("Mark them on the tree")
   tab.reload()
   expect tab.is_visible("Clear the marks") and card_stars(tab) == 2

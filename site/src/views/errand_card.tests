@@ -86,7 +86,8 @@ test "marks show every first cousin, and go when the dish arrives" {
   tab.click("Liam Mensah")
   tab.click("Mark them on the tree")
   wait(3s)
-  expect (tab.attribute(css(".marks"), "d") else "").bytes.count(letter => letter == 'M') == 9
+  expect (tab.attribute(css(".marks"), "d") else "").bytes.count(letter => letter == 'M') == 8
+  expect tab.texts(css(".relative:has(.glow)")) == ["Liam"]
   tab.click("Walk over")
   wait(3s)
   expect tab.texts(css(".marked .first-name")) == ["Umar", "Liam"]

@@ -47,6 +47,13 @@ pub fn open_with_note(family: Int, number: Int, errand: Int? = none) -> BrowserT
 
 pub fn card_stars(tab: BrowserTab) -> Int { tab.count(css(".errand .stars > :not(.lost)")) }
 
+// The strip below the tree has a tick in the middle of each marked seat, and counts seats from 0.
+pub fn marked_seats(tab: BrowserTab) -> List<Int> {
+  if tab.count(css(".ticks")) == 0 { return [] }
+  ticks = tab.attribute(css(".ticks"), "d") else panic("the ticks have no path")
+  ticks.split('M').list().filter_map(it => it.cut('.').0.to_int()).map(seat => seat + 1).sorted()
+}
+
 pub fn press_colors_box(tab: BrowserTab) {
   for label in ["How to play", "Leave out colors", "Back to the table"] { tab.click(label) }
 }

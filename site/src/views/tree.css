@@ -60,7 +60,8 @@
 .chosen .ring { stroke-width: 16 }
 .player.on-route .ring { stroke: var(--teal); stroke-width: 14 }
 
-.marks, .mark-edges { stroke-linecap: round; vector-effect: non-scaling-stroke }
+/* A tap on a face greets that guest, even through a mark. */
+.marks, .mark-edges { stroke-linecap: round; vector-effect: non-scaling-stroke; pointer-events: none }
 .mark-edges { stroke: var(--ink); stroke-width: 12 }
 .marks { stroke: #ffd966; stroke-width: 9 }
 .glow { fill: #ffd966; stroke: var(--ink); stroke-width: 3 }

@@ -35,16 +35,20 @@ pub view Tree(on.press: Id) {
   live shown =
     chart.faces_to_draw(party.reunion, @nearby, route.path, viewport.camera.scale, @pitch)
 
+  // Under this transform, x is in seats and y is in generations.
+  live by_seat = "translate({x_of(0.0)} {@top_y}) scale({viewport.camera.scale} {@row_gap})"
+
   <g class="tree" opacity={viewport.lift}>
-    // In here, x is in seats and y is in generations.
-    <g transform="translate({x_of(0.0)} {@top_y}) scale({viewport.camera.scale} {@row_gap})">
+    <g transform={@by_seat}>
       <Branches/>
       if route.tie is some(tie) { <Route tie={tie}/> }
-      if not hand.marked.is_empty() { <Marks/> }
     </g>
     for household in @shown {
       <Faces household={household} on.press={on.press(value)}/>
     }
+
+    // These come last, so that no face can hide one.
+    if not hand.marked.is_empty() { <g transform={@by_seat}><Marks shown={@shown}/></g> }
   </g>
 }
 
@@ -89,9 +93,12 @@ view Route(tie: Tie) {
   <path class="route-edge" d={@path}/>
   <path class="route" d={@path}/>
 }
-
-view Marks() {
-  live dots = hand.marked
+// A guest whose face is shown has a glow instead of a dot, which would cover their nose.
+// nose.
+view Marks(shown: List<Household>) {
+  live with_faces = Set.of(shown.flat_map(household => household.members))
+  live faceless = hand.marked.filter(id => not @with_faces.has(id))
+  live dots = @faceless
     .map(id => "M{chart.position(party.reunion, id)} {party.reunion.person(id).generation}v.001")
     .join("")
 

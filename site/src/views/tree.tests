@@ -2,7 +2,7 @@ import test_tabs { BoundingBox, BrowserTab, css, open_tab, wait }
 import ../rules/family { Family }
 import ../rules/kinship
 import ../rules/reunion { Reunion, generate }
-import ./helpers { card_stars, go_to_seat, open_at_errand, open_with_note }
+import ./helpers { card_stars, go_to_seat, marked_seats, open_at_errand, open_with_note }
 
 with test_tabs
 
@@ -138,11 +138,6 @@ test "Will's face hides none of the eight marks for Leah's note" {
   expect card_stars(tab) == 2
 }
 
-// The strip below the tree has a tick for each marked seat.
-fn marked_seats(tab: BrowserTab) -> List<Int> {
-  numbers_in(tab, ".ticks", "d").chunks(3).map(tick => tick[0].to_int_clamped() + 1)
-}
-
 fn face_of(party: Reunion, seat_number: Int) -> Text {
   id = party.seating.guest_at[seat_number - 1]
   if id == party.player { return ".relative.player" }
@@ -179,4 +174,17 @@ test "no face hides a mark, whoever is greeted, in any window and from any dista
       if label != "Clear the marks" { expect_every_mark_to_show(tab, party) }
     }
   }
+}
+
+test "a face that has marks over it can still be tapped" {
+  set_time_limit(2m)
+  tab = open_at_errand(1, 7)
+  tab.resize(390, 844)
+  go_to_seat(tab, 2161)
+  tab.click("Mark them on the tree")
+  face = tab.bounding_box(css(".relative.player .ring"))
+  middle = BoundingBox { x: face.x + face.width / 2.0, y: face.y + face.height / 2.0, width: 1.0, height: 1.0 }
+  expect dots_by_seat(tab).any((_, dot) => dot.overlaps(middle))
+  tab.tap(css(".relative.player"))
+  expect tab.count(css(".welcome")) == 1
 }
