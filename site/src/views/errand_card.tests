@@ -463,3 +463,13 @@ test "on a phone held sideways, the writer's name leads to her face" {
   expect tab.texts(css(".chosen .first-name")) == ["Leah"]
   expect chosen_head(tab).all(part => is_in_window(tab, part))
 }
+
+test "on a phone, Cole's note shows whole once Molly has it" {
+  set_time_limit(2m)
+  tab = open_with_note(1, 5)
+  tab.resize(390, 844)
+  go_to_seat(tab, 2210)
+  tab.click("Hand over the note")
+  expect tab.is_visible("Delivered!") and card_stars(tab) == 3
+  expect unreadable(tab, "h2, .stars, .chain li, footer button") == 0
+}

@@ -1,4 +1,5 @@
-import test_tabs { BrowserTab, css, open_tab }
+import test_tabs { BrowserTab, css, open_blank_tab, open_tab }
+import ./helpers { go_to_seat, is_in_window, is_inside, skip_to_errand }
 
 with test_tabs
 
@@ -56,4 +57,41 @@ test "the whole meal can be served by asking the way" {
   }
 
   expect tab.is_visible("A toast to Jade!")
+}
+
+fn shows(tab: BrowserTab, target: Str) -> Bool {
+  box = tab.bounding_box(target)
+  is_inside(box, tab.bounding_box(css("dialog"))) and is_in_window(tab, box)
+}
+
+test "on a phone, the toast opens at the total, and seconds can be served by touch or keys" {
+  set_time_limit(3m)
+  (width, height) = each((375, 667), (320, 568), (844, 390))
+  is_touched = each(true, false)
+  tab = open_blank_tab()
+  if is_touched { tab.add_touch_screen() }
+  tab.set_reduced_motion(true)
+  tab.resize(width, height)
+  tab.visit("/")
+  skip_to_errand(tab, 1, 8)
+  for seat in [906, 905, 907] {
+    go_to_seat(tab, seat)
+    tab.press("g")
+  }
+
+  if is_touched { tab.tap("Stand for the toast") } else { tab.press("enter") }
+  expect tab.texts(css("dialog h2, .total"))
+    == ["A toast to Jade!", "2,997 glasses are raised. You earned 22 of 24 stars."]
+  expect shows(tab, css("dialog h2")) and shows(tab, css(".total"))
+  expect tab.texts(css("dialog li:last-child .stars")) == ["★☆☆"]
+
+  if is_touched {
+    tab.tap("Serve seconds")
+  } else {
+    for key in ["shift+tab", "tab"] { tab.press(key) }
+    expect shows(tab, "Serve seconds")
+    tab.press("enter")
+  }
+
+  expect tab.is_visible("Errand 9") and tab.count(css("dialog")) == 0
 }
