@@ -1,5 +1,6 @@
 import test_tabs { BrowserTab, css, open_tab, wait }
 import ./rules/reunion { generate }
+import ./views/helpers { is_in_window, is_inside }
 
 with test_tabs
 
@@ -261,4 +262,21 @@ test "nothing that's begun in one family carries on in another" {
   expect tab.screen() == untouched
   tab.tap("Rory Honey")
   expect tab.texts(css(".relation")) == ["Your father"]
+}
+
+test "every dialog opens at its top, in any window, and again after it's been scrolled" {
+  set_time_limit(3m)
+  button = each("Stand for the toast", "Notes", "Family", "How to play")
+  tab = open_tab("/")
+  tab.store(:local, "meals", `{"by_seed":[[1,{"errand":7,"earned":[3,3,3,3,3,3,3,3]}]]}`)
+  for (width, height) in [
+    (320, 568), (375, 667), (844, 390), (320, 200), (1280, 500), (1400, 840),
+  ] {
+    tab.resize(width, height)
+    tab.press_in(button, "enter")
+    heading = tab.bounding_box(css("dialog h2"))
+    expect is_inside(heading, tab.bounding_box(css("dialog"))) and is_in_window(tab, heading)
+    tab.scroll_by(css("dialog"), 0.0, 2000.0)
+    tab.press("escape")
+  }
 }

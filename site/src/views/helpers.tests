@@ -41,8 +41,12 @@ pub fn chosen_head(tab: BrowserTab) -> List<BoundingBox> {
 // The note that came with a dish is in hand, and by default the errand after that one is waiting.
 pub fn open_with_note(family: Int, number: Int, errand: Int? = none) -> BrowserTab {
   tab = open_at_errand(family, errand else (number + 1))
-  tab.store(:local, "notes", "\{\"by_seed\":[[{family},\{\"in_hand\":{number - 1}}]]}")
+  put_note_in_hand(tab, family, number)
   tab
+}
+
+pub fn put_note_in_hand(tab: BrowserTab, family: Int, number: Int) {
+  tab.store(:local, "notes", "\{\"by_seed\":[[{family},\{\"in_hand\":{number - 1}}]]}")
 }
 
 pub fn card_stars(tab: BrowserTab) -> Int { tab.count(css(".errand .stars > :not(.lost)")) }
