@@ -106,7 +106,9 @@ These rules are only tested.
 
 **No other guest's face hides a mark,** for a note or an errand. On the tree, a marked guest has a glow round their face, or a dot if their face isn't shown. Dots lie on top of any other faces, which can still be tapped, and marks may overlap one another.
 
-**The guest's face is in view.** At the table, in windows down to 320 by 553, the bubble's words are whole, and it leaves the speaker's face and hair clear. If you zoom in until there's no room above the heads, it goes below them. A walk to a guest, as after a search, scrolls the table into view. Delivering a dish scrolls to **Next errand** instead, and delivering a note to **Back to the errand**.
+**The guest's face is in view.** At the table, in windows down to 320 by 553, the bubble's words are whole, and it leaves the speaker's face and hair clear. If you zoom in until there's no room above the heads, it goes below them. A walk to a guest, as after a search, scrolls the table into view.
+
+**Your score arrives in view.** The toast opens at its top in any window, with the focus on **Serve seconds**. Delivering a dish or a note scrolls to its card, which shows whole wherever there's room. On a phone, that's the room between the strip and the guest's buttons. Where there isn't enough, it scrolls to **Next errand** or **Back to the errand**.
 
 **A link always leads to the same family, errands and notes,** which saved stars rely on. rules/links.tests has checksums of five families, of 44 errands in each of seven, and of 16 notes in each of two.
 

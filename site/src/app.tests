@@ -264,7 +264,7 @@ test "nothing that's begun in one family carries on in another" {
   expect tab.texts(css(".relation")) == ["Your father"]
 }
 
-test "every dialog opens at its top, in any window, and again after it's been scrolled" {
+test "every dialog opens at its top, in any window" {
   set_time_limit(3m)
   button = each("Stand for the toast", "Notes", "Family", "How to play")
   tab = open_tab("/")

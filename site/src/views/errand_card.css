@@ -12,6 +12,9 @@
   box-shadow: 0 2px 6px #3a2a2218;
 }
 
+/* In a low window, a delivered card grows rather than scroll its own stars away. */
+.delivered { min-height: min-content }
+
 header { display: flex; align-items: center; justify-content: space-between }
 p { margin: 0 }
 .number { color: var(--faded-ink); font-size: 0.72rem; font-weight: 600; letter-spacing: 0.08em; text-transform: uppercase }
@@ -48,6 +51,10 @@ li span { color: var(--faded-ink); font-size: 0.72rem; font-weight: 400; white-s
 @media (max-width: 759px) {
   .errand { width: auto; --dish-size: 40px }
 
-  /* What's scrolled to has to clear the guest's buttons. */
-  .errand, .details, li, .spelled-out, footer button { scroll-margin-bottom: 3.25rem }
+  /* What's scrolled to has to clear the guest's buttons, which are taller on a touch screen. */
+  .errand, .details, li, .spelled-out, footer, footer button {
+    scroll-margin-bottom: 3.25rem;
+
+    @media (pointer: coarse) { scroll-margin-bottom: 4rem }
+  }
 }

@@ -98,7 +98,7 @@ view Delivered() {
 view WhatNext() {
   live number = meal.progress.errand
 
-  <footer>
+  <DeliveredFooter>
     if notes.has_note(party.reunion, @number) and not post.satchel.trip(@number).is_delivered {
       <button on.click={post.pick_up(@number)}>
         "Carry {party.reunion.person(meal.errand.target).name}'s note"
@@ -114,7 +114,18 @@ view WhatNext() {
         "Next errand"
       </button>
     }
-  </footer>
+  </DeliveredFooter>
+}
+
+// Its main button takes the focus, which scrolls only that into view. So this shows the whole card,
+// or if there's no room, as much of it as leaves the buttons in view.
+view DeliveredFooter(children: view()) {
+  task show_card {
+    Window.scroll_into_view("errand")
+    Window.scroll_into_view("errand-footer")
+  }
+
+  <footer id="errand-footer">children()</footer>
 }
 
 view NoteInHand(note: Note, number: Int) {
@@ -140,11 +151,11 @@ view NoteInHand(note: Note, number: Int) {
     </div>
     if @is_delivered {
       <Chain tie={note.tie} label="From writer to reader"/>
-      <footer>
+      <DeliveredFooter>
         <button class="primary" autofocus on.click={return_to_errand()}>
           "Back to the errand"
         </button>
-      </footer>
+      </DeliveredFooter>
     } else {
       <Leads note={note}/>
     }

@@ -193,9 +193,13 @@ test "the twenty-fifth errand is its own, and directions lead to its target" {
   expect tab.is_visible("Molly Meadows, your fifth cousin's wife, has the bread.")
 }
 
+fn is_phone(tab: BrowserTab) -> Bool { tab.bounding_box(css("main")).width < 760.0 }
+
 // How many of these parts of the errand are cut off by an edge, or covered by the guest's buttons.
+// The cards only scroll together, and so have an edge of their own, on a phone.
 fn unreadable(tab: BrowserTab, parts: Str) -> Int {
-  edges = tab.bounding_boxes(css("main, .cards, .errand"))
+  edges =
+    tab.bounding_boxes(css(if is_phone(tab) { "main, .cards, .errand" } else { "main, .errand" }))
   covers = tab.bounding_boxes(css(".overview, .choices"))
   tab.bounding_boxes(css(".errand :is({parts})")).count(
     part => edges.any(edge => not is_inside(part, edge))
@@ -481,7 +485,7 @@ test "on a phone, Cole's note shows whole once Molly has it" {
 fn has_room_for_card(tab: BrowserTab) -> Bool {
   window = tab.bounding_box(css("main"))
   card = tab.bounding_box(css(".errand"))
-  if window.width >= 760.0 { return card.height <= window.height }
+  if not is_phone(tab) { return card.height <= window.height }
   cards = min(tab.bounding_box(css(".cards")).height, window.height)
   card.height <= cards - tab.bounding_box(css(".choices")).height
 }

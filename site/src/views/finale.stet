@@ -11,7 +11,10 @@ pub view FinalToast() {
   live earned = meal.progress.earned
   live total = @earned.sum(stars => Int(stars))
 
-  <dialog.Dialog class="final-toast" aria-label="A toast" on.close={meal.sit_down()}>
+  // The focus starts on the last button, and would scroll the total out of a small window.
+  task open_at_top { Window.scroll("toast", 0, 0) }
+
+  <dialog.Dialog id="toast" class="final-toast" aria-label="A toast" on.close={meal.sit_down()}>
     <h2>"A toast to {party.reunion.person(party.reunion.player).name}!"</h2>
     <p class="total">
       "{party.reunion.size().with_commas()} glasses are raised. You earned {@total} of {3 * Dish.all.size} stars."
