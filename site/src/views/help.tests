@@ -1,5 +1,5 @@
-import test_tabs { css, open_blank_tab }
-import ./helpers { is_in_window, is_inside }
+import test_tabs { BrowserTab, css, open_blank_tab }
+import ./helpers { go_to_seat, is_in_window, is_inside, open_at_errand }
 
 with test_tabs
 
@@ -31,5 +31,24 @@ test "on a small phone, the box needs no scrolling, and works by touch, mouse or
 
     expect tab.is_checked(box) == is_wanted
     expect tab.has_text(css(".details"), "is wearing blue") == not is_wanted
+  }
+}
+
+fn relation_at(tab: BrowserTab, seat_number: Int) -> List<Text> {
+  go_to_seat(tab, seat_number)
+  tab.texts(css(".guest-card h2, .relation"))
+}
+
+test "a sister-in-law's mother gives a distant tie, and the help says why" {
+  set_time_limit(2m)
+  tab = open_at_errand(13, 1)
+  expect relation_at(tab, 848) == ["Poppy Costa seat 848", "Your sister-in-law"]
+  expect relation_at(tab, 1927) == ["Eliza Park seat 1,927", "Your fourth cousin once removed"]
+  tab.click("How to play")
+  for words in [
+    "A marriage counts only at either end of a tie, and never in its middle.",
+    "the chain to your brother's wife's mother doesn't count",
+  ] {
+    expect tab.has_text(css(".help"), words)
   }
 }
