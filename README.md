@@ -40,7 +40,7 @@ Each rule says which part of it is proved. The proofs stop short of the page, so
 
 **Noses and hair are inherited.** It's proved, in every family, that each child is born with a nose, a hair color and a hair texture that one parent or the other was born with. The whole fifth generation has since gone white, and errands and cards go by today's color. Freckles, and the features that drift, are only tested.
 
-**Every relationship is worked out from the records, and the closest is given.** A *tie* between two guests goes up through recorded parents to a shared ancestor, and down again. It may have a marriage at either end, but not in the middle, so your brother's wife's mother is named as a distant cousin if she is one. A *step* goes to a parent, a child or a spouse.
+**Every relationship is worked out from the records, and the closest is given.** A *tie* between two guests goes up through recorded parents to a shared ancestor, and down again. It may have a marriage at either end, but not in the middle, so your brother's wife's mother is named as a distant cousin if she is one, as **How to play** explains. A *step* goes to a parent, a child or a spouse.
 
 - It's proved that any two guests in any family have a tie, that the one which is found is true, and that no tie has fewer steps. Between ties of equal length, the one with fewer marriages wins, and then a full relative comes before a half one.
 - It's proved that a tie is a half one just when its two lines come down from different couples, however distant it is.
@@ -121,6 +121,7 @@ The proofs don't rule out a panic, since they're about calls that return. Those 
 ## Settled by the owner
 
 - "Closest" means the fewest steps, even where a marriage then comes before blood. The card lists the other ties.
+- A chain that has a marriage in its middle, such as an uncle's wife's sister, doesn't count as a tie.
 - The families share one save. If it's damaged, they all start afresh, and the old text is kept under `meals.unread`.
 - Each of the first eight dishes is meant for a set relation, and goes to another if the player has none.
 - Two guests may have the same full name.
@@ -128,7 +129,6 @@ The proofs don't rule out a panic, since they're about calls that return. Those 
 ## Where the brief was silent
 
 - A marriage counts as a step, so a man who has married his third cousin calls her his wife.
-- A chain that has a marriage in its middle, such as an uncle's wife's sister, doesn't count as a tie.
 - An errand for "your fourth cousin" counts everyone who is one, even if they're also something closer.
 - Those who marry in have no recorded parents. Now and then third or more distant cousins marry, and some guests marry twice, which makes half relatives.
 - The first four generations attend as portraits, and talk like anyone else.

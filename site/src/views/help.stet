@@ -40,8 +40,14 @@ pub view Help() {
         </p>
         <h3>"Related twice over"</h3>
         <p>
-          "Some distant cousins have married. A guest then gives the closest tie, which is the one "
-          "with the fewest steps to a parent, a child or a spouse."
+          "A tie goes up to a shared ancestor and down again. Some distant cousins have married, so "
+          "a guest may have several ties to you. They give the closest, which is the one with the "
+          "fewest steps to a parent, a child or a spouse."
+        </p>
+        <p>
+          "A marriage counts only at either end of a tie, and never in its middle. So your brother's "
+          "wife is your sister-in-law, but the chain to your brother's wife's mother doesn't count. "
+          "She gives another tie instead, even if it's as distant as a fourth cousin."
         </p>
         <h3>"The portraits"</h3>
         <p>"The first four generations wouldn't have missed this for anything."</p>
