@@ -125,6 +125,10 @@ The proofs don't rule out a panic, since they're about calls that return. Those 
 - The families share one save. If it's damaged, they all start afresh, and the old text is kept under `meals.unread`.
 - Each of the first eight dishes is meant for a set relation, and goes to another if the player has none.
 - Two guests may have the same full name.
+- Cousins who marry sit together, so one of them may be far from their parents.
+- What's promised to fit in a window assumes the browser's usual font size.
+- **More details** is only for details, so an errand with none has no such button.
+- From far off, the crowd may cover the names in the tree's youngest row.
 
 ## Where the brief was silent
 
