@@ -93,8 +93,8 @@ view Route(tie: Tie) {
   <path class="route-edge" d={@path}/>
   <path class="route" d={@path}/>
 }
+
 // A guest whose face is shown has a glow instead of a dot, which would cover their nose.
-// nose.
 view Marks(shown: List<Household>) {
   live with_faces = Set.of(shown.flat_map(household => household.members))
   live faceless = hand.marked.filter(id => not @with_faces.has(id))

@@ -183,7 +183,13 @@ test "a face that has marks over it can still be tapped" {
   go_to_seat(tab, 2161)
   tab.click("Mark them on the tree")
   face = tab.bounding_box(css(".relative.player .ring"))
-  middle = BoundingBox { x: face.x + face.width / 2.0, y: face.y + face.height / 2.0, width: 1.0, height: 1.0 }
+  middle = BoundingBox {
+    x: face.x + face.width / 2.0,
+    y: face.y + face.height / 2.0,
+    width: 1.0,
+    height: 1.0,
+  }
+
   expect dots_by_seat(tab).any((_, dot) => dot.overlaps(middle))
   tab.tap(css(".relative.player"))
   expect tab.count(css(".welcome")) == 1
