@@ -1,6 +1,6 @@
 import test_tabs { BrowserTab, css, open_tab, wait }
 import ./rules/reunion { generate }
-import ./views/helpers { is_in_window, is_inside }
+import ./testing/layout { is_in_window, is_inside }
 
 with test_tabs
 

@@ -1,20 +1,13 @@
 // The proofs stop at the rules, so these play notes on the page.
 import test_tabs { BrowserTab, css }
-import ../rules/clues
 import ../rules/reunion { generate }
-import ../views/helpers { card_stars, go_to_seat, marked_seats, open_at_errand, open_with_note }
+import ../testing/lookalikes { lookalikes }
+import ../testing/readings { heading, marked_seats, reply, saved, stars_drawn }
+import ../testing/steps { go_to_seat, offer, open_at_errand, open_with_note }
 
 with test_tabs
 
-fn offer(tab: BrowserTab, seat_number: Int) {
-  go_to_seat(tab, seat_number)
-  tab.click("Hand over the note")
-}
-
-fn heading(tab: BrowserTab) -> Text { tab.texts(css(".errand h2")).join("") }
-fn reply(tab: BrowserTab) -> Text { tab.texts(css(".reply")).join("") }
 fn on_route(tab: BrowserTab) -> List<Text> { tab.texts(css(".on-route text")).sorted() }
-fn saved(tab: BrowserTab, key: Str) -> Text? { tab.stored(:local, key) }
 
 test "Liam's note goes to Cecily, with no directions, and just once" {
   set_time_limit(2m)
@@ -37,9 +30,9 @@ test "Liam's note goes to Cecily, with no directions, and just once" {
   tab.click(css(".errand h2 button"))
   expect tab.texts(css(".chosen .seat-number")) == ["2,121"]
 
-  offer(tab, 2109)
+  offer(tab, "note", 2109)
   expect tab.is_visible("Cecily Underhill, Liam's great-great-grandmother, has the note.")
-  expect card_stars(tab) == 3 and tab.count(css(".walker .envelope")) == 0
+  expect stars_drawn(tab) == 3 and tab.count(css(".walker .envelope")) == 0
   expect tab.texts(css(".chain li")) == ["Liam", "Esme", "Millie", "Opal", "Cecily"]
   expect on_route(tab) == ["Cecily", "Esme", "Liam", "Millie", "Opal"]
   tab.press("enter")
@@ -57,28 +50,28 @@ test "an old save has its notes, and Leah's keeps its stars apart from the erran
   expect tab.count(css("tbody tr")) == 6 and tab.count(css("tbody button")) == 6
   tab.click("Pick up note 2")
   expect heading(tab) == "Take Leah Patel's note to her half-first cousin once removed"
-  expect tab.is_visible("She has 8.") and card_stars(tab) == 3
+  expect tab.is_visible("She has 8.") and stars_drawn(tab) == 3
 
-  offer(tab, 2161)
+  offer(tab, "note", 2161)
   expect reply(tab) == "“I'm Leah's father, and that's for her half-first cousin once removed.”"
   tab.click("Hand over the note")
-  expect card_stars(tab) == 2
+  expect stars_drawn(tab) == 2
   tab.click("Put it down")
-  expect tab.is_visible("Errand 7 of 8") and card_stars(tab) == 2
+  expect tab.is_visible("Errand 7 of 8") and stars_drawn(tab) == 2
 
   tab.reload()
   tab.click("Notes")
   tab.click("Pick up note 2")
-  expect card_stars(tab) == 2
+  expect stars_drawn(tab) == 2
   expect tab.texts(css(".details li"))
     == ["has straight hair 7 left", "is wearing purple 3 left", "wears glasses 1 left"]
-  offer(tab, 2210)
+  offer(tab, "note", 2210)
   expect reply(tab) == "“Close, but that's for someone who has straight hair.”"
   tab.click("Spell it out")
   expect tab.is_visible("From Leah: up 3 generations, down 2 generations.")
-  offer(tab, 2225)
+  offer(tab, "note", 2225)
   expect tab.is_visible("Lara Goodwin, Leah's half-first cousin once removed, has the note.")
-  expect card_stars(tab) == 1 and saved(tab, "meals") == old_save
+  expect stars_drawn(tab) == 1 and saved(tab, "meals") == old_save
 }
 
 test "a note hides the errand's marks and directions, and putting it down brings them back" {
@@ -120,15 +113,15 @@ test "Cole's note has two hints, and each is paid for once" {
   expect marked_seats(tab) == [2193, 2199, 2203, 2210]
   expect tab.texts(css(".relative:has(.glow)")) == ["Toby", "Mei", "Nia", "Molly"]
   tab.click("Clear the marks")
-  expect marked_seats(tab) == [] and tab.count(css(".marks, .glow")) == 0 and card_stars(tab) == 2
+  expect marked_seats(tab) == [] and tab.count(css(".marks, .glow")) == 0 and stars_drawn(tab) == 2
   tab.click("Mark them on the tree")
   tab.reload()
-  expect tab.is_visible("Clear the marks") and card_stars(tab) == 2
+  expect tab.is_visible("Clear the marks") and stars_drawn(tab) == 2
   tab.click("Spell it out")
   expect tab.is_visible("From Cole: to his wife, up 2 generations, down 2 generations.")
-  offer(tab, 2210)
+  offer(tab, "note", 2210)
   expect tab.is_visible("Molly Rossi, Cole's wife's first cousin, has the note.")
-  expect card_stars(tab) == 1 and tab.count(css(".ticks")) == 0 and saved(tab, "meals") == old_save
+  expect stars_drawn(tab) == 1 and tab.count(css(".ticks")) == 0 and saved(tab, "meals") == old_save
 }
 
 test "a note's line shows only once it has arrived, and gives way to a guest who isn't on it" {
@@ -160,10 +153,10 @@ test "Leo's note is for Ian, and not for Pia" {
   tab.click("Carry Leo's note")
   expect heading(tab) == "Take Leo Garcia's note to his first cousin"
     and tab.is_visible("He has 3.")
-  offer(tab, 1890)
+  offer(tab, "note", 1890)
   expect reply(tab).starts_with("“Close, but that's for someone who ")
-  offer(tab, 1896)
-  expect tab.is_visible("Ian Lark, Leo's first cousin, has the note.") and card_stars(tab) == 2
+  offer(tab, "note", 1896)
+  expect tab.is_visible("Ian Lark, Leo's first cousin, has the note.") and stars_drawn(tab) == 2
 }
 
 test "Iris is something closer to Gemma, but has the relation too, so she names a detail" {
@@ -171,9 +164,9 @@ test "Iris is something closer to Gemma, but has the relation too, so she names 
   tab = open_with_note(2, 2)
   expect heading(tab) == "Take Gemma Ortiz's note to her first cousin once removed"
   expect tab.is_visible("She has 18.")
-  offer(tab, 1101)
+  offer(tab, "note", 1101)
   expect reply(tab).starts_with("“Close, but that's for someone who ")
-  offer(tab, 1275)
+  offer(tab, "note", 1275)
   expect tab.is_visible("Virgil Abbott, Gemma's first cousin once removed, has the note.")
 }
 
@@ -182,24 +175,24 @@ test "pressing the key again after Dinah has taken the note doesn't give her the
   tab = open_with_note(10, 1, errand: 3)
   meals = saved(tab, "meals")
   expect heading(tab) == "Take Hazel Fairley's note to her great-aunt"
-  offer(tab, 1471)
+  offer(tab, "note", 1471)
   tab.press("g")
-  expect tab.is_visible("Dinah Walsh, Hazel's great-aunt, has the note.") and card_stars(tab) == 3
+  expect tab.is_visible("Dinah Walsh, Hazel's great-aunt, has the note.") and stars_drawn(tab) == 3
   tab.double_click("Back to the errand")
   expect heading(tab) == "Take the tea to your great-aunt" and saved(tab, "meals") == meals
   tab.click("Hand over the tea")
-  expect tab.is_visible("Dinah Walsh, your great-aunt, has the tea.") and card_stars(tab) == 3
+  expect tab.is_visible("Dinah Walsh, your great-aunt, has the tea.") and stars_drawn(tab) == 3
 }
 
 test "two tabs share the note in hand and its stars, and each family has its own" {
   set_time_limit(2m)
   (tab, other) = (open_with_note(1, 1), open_with_note(1, 1))
-  offer(tab, 2123)
-  expect card_stars(other) == 2
-  offer(other, 2109)
+  offer(tab, "note", 2123)
+  expect stars_drawn(other) == 2
+  offer(other, "note", 2109)
   tab.press("g")
   tab.reload()
-  expect heading(tab) == "Delivered!" and card_stars(tab) == 2
+  expect heading(tab) == "Delivered!" and stars_drawn(tab) == 2
   tab.visit("/?family=2")
   expect heading(tab) == "Take the bread to your first cousin"
 }
@@ -239,29 +232,18 @@ test "nobody takes a note for missing just one detail, sharing a name or sitting
   (family, nth) = each((1, 2), (24, 1), (40, 6), (311, 18))
   guests = generate(family)
   wanted = notes.note(guests, Size(nth - 1)) else panic("there's no note")
-  (reader, list) = (wanted.reader, wanted.clues)
-
-  var lookalikes = guests.family.ids().filter(
-    id => guests.person(id).full_name() == guests.person(reader).full_name()
-      or (Int(guests.seat(id)) - guests.seat(reader)).abs() == 1
-  )
-  outlook = guests.seen_by(wanted.writer)
-  for missed in 0..list.size {
-    others = clues.suspects(outlook, list[..missed] + list[missed + 1..])
-    if others.first_where(id => id != reader) is some(other) { lookalikes.push(other) }
-  }
-
-  lookalikes.retain(id => not [reader, wanted.writer, guests.player].has(id))
-  expect lookalikes.size > 2
+  wrong = lookalikes(guests.seen_by(wanted.writer), wanted.reader, wanted.clues)
+    .filter(id => id != guests.player)
+  expect wrong.size > 2
 
   tab = open_with_note(family, nth)
-  for id in lookalikes {
-    offer(tab, guests.seat(id) + 1)
+  for id in wrong {
+    offer(tab, "note", guests.seat(id) + 1)
     expect tab.texts(css(".bubble")) == ["That's not for me!"] and heading(tab) != "Delivered!"
   }
 
-  offer(tab, guests.seat(reader) + 1)
-  expect heading(tab) == "Delivered!" and card_stars(tab) == 1
+  offer(tab, "note", guests.seat(wanted.reader) + 1)
+  expect heading(tab) == "Delivered!" and stars_drawn(tab) == 1
 }
 
 test "no clicks or typing make the page panic once there are notes" {

@@ -1,6 +1,7 @@
 // "Leave out colors", played on the page.
 import test_tabs { BrowserTab, css, open_tab }
-import ../views/helpers { card_stars, go_to_seat, open_at_errand, open_with_note, press_colors_box }
+import ../testing/readings { reply, saved, stars_drawn }
+import ../testing/steps { go_to_seat, open_at_errand, open_with_note, press_colors_box }
 
 with test_tabs
 
@@ -14,11 +15,8 @@ fn is_box_checked(tab: BrowserTab) -> Bool {
 }
 
 fn details(tab: BrowserTab) -> List<Text> { tab.texts(css(".details li")) }
-fn reply(tab: BrowserTab) -> Text { tab.texts(css(".reply")).join("") }
 
-fn saves(tab: BrowserTab) -> (Text?, Text?) {
-  (tab.stored(:local, "meals"), tab.stored(:local, "notes"))
-}
+fn saves(tab: BrowserTab) -> (Text?, Text?) { (saved(tab, "meals"), saved(tab, "notes")) }
 
 const usual_cake: List<Text> = [
   "has no glasses 488 left",
@@ -44,7 +42,7 @@ test "in an old save, the cake loses its blond hair, and Hal keeps his and takes
   expect tab.count(css(".place.chosen .hair-blond")) == 1
     and tab.has_text(css(".looks"), "In blue.")
   tab.click("Hand over the cake")
-  expect tab.is_visible("Delivered!") and card_stars(tab) == 3
+  expect tab.is_visible("Delivered!") and stars_drawn(tab) == 3
 }
 
 test "Willa gives her reason from the details that are shown, and costs just one star" {
@@ -64,14 +62,14 @@ test "Willa gives her reason from the details that are shown, and costs just one
   ]
   expect reply(tab) == "“Close, but that's for someone who has curly hair.”"
   tab.click("Hand over the gravy")
-  expect card_stars(tab) == 2
+  expect stars_drawn(tab) == 2
 
   press_colors_box(tab)
   expect details(tab).has("is wearing blue 3 left")
   go_to_seat(tab, 1109)
   tab.click("Hand over the gravy")
   expect tab.is_visible("Gemma Ortiz, your second cousin once removed, has the gravy.")
-  expect card_stars(tab) == 2
+  expect stars_drawn(tab) == 2
 }
 
 test "Lily's note leads to Noor without colors" {
@@ -90,7 +88,7 @@ test "Lily's note leads to Noor without colors" {
   go_to_seat(tab, 2324)
   tab.click("Hand over the note")
   expect tab.is_visible("Noor Bell, Lily's half-first cousin once removed, has the note.")
-  expect card_stars(tab) == 2
+  expect stars_drawn(tab) == 2
 }
 
 test "an errand that has no color in it reads the same either way" {
@@ -128,7 +126,7 @@ test "the box leaves an errand's marks, directions, stars and save as they were"
   before = (reply(tab), tab.attribute(css(".ticks"), "d"), saves(tab))
   for expected in [plain_cake, usual_cake] {
     press_colors_box(tab)
-    expect details(tab) == expected and tab.is_visible("Clear the marks") and card_stars(tab) == 2
+    expect details(tab) == expected and tab.is_visible("Clear the marks") and stars_drawn(tab) == 2
     expect (reply(tab), tab.attribute(css(".ticks"), "d"), saves(tab)) == before
   }
 }

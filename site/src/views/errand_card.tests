@@ -1,10 +1,12 @@
 // In the first family the bread is for Liam Mensah, who sits just to the left of the player.
-import test_tabs { BrowserTab, css, open_blank_tab, open_tab, role, wait }
+import test_tabs { BrowserTab, css, open_blank_tab, open_tab, wait }
 import ../rules/notes
 import ../rules/reunion { generate }
-import ./helpers {
-  card_stars, chosen_head, go_to_seat, is_in_window, is_inside, open_at_errand, open_with_note,
-  press_colors_box, put_note_in_hand, skip_to_errand,
+import ../testing/layout { chosen_head, is_in_window, is_inside }
+import ../testing/readings { reply, saved, stars_drawn, stars_label }
+import ../testing/steps {
+  Input, go_to_seat, open_at_errand, open_with_note, press_by, press_colors_box, put_note_in_hand,
+  skip_to_errand,
 }
 
 with test_tabs
@@ -14,9 +16,6 @@ fn open() -> BrowserTab {
   tab.resize(1400, 840)
   tab
 }
-
-fn stars(tab: BrowserTab) -> Text? { tab.attribute(css(".errand .stars"), "aria-label") }
-fn reply(tab: BrowserTab) -> Text { tab.texts(css(".reply")).join("") }
 
 test "the errand narrows nine first cousins down to one" {
   tab = open()
@@ -46,7 +45,7 @@ test "the right guest takes the dish, and the next errand is the gravy" {
   expect tab.has_text(css(".looks"), "In blue.") and tab.has_text(css(".looks"), "a Roman nose")
   tab.click("Hand over the bread")
   expect tab.is_visible("Liam Mensah, your first cousin, has the bread.")
-  expect stars(tab) == "3 of 3 stars" and not tab.is_visible("Ask the way")
+  expect stars_label(tab) == "3 of 3 stars" and not tab.is_visible("Ask the way")
   tab.double_click("Next errand")
   expect tab.texts(css(".errand h2")) == ["Take the gravy to your second cousin once removed"]
   expect tab.is_visible("Errand 2 of 8") and tab.is_visible("Ask the way")
@@ -57,13 +56,13 @@ test "a wrong guest says why, and costs one star however often they're offered i
   tab.click("Rory Honey")
   tab.double_click("Hand over the bread")
   expect reply(tab) == "“I'm your father, and that's for your first cousin.”"
-  expect stars(tab) == "2 of 3 stars"
+  expect stars_label(tab) == "2 of 3 stars"
 
   tab.click("Ask the way")
   expect reply(tab).starts_with("“You want my nephew, a few chairs to the left.")
   tab.click("Hand over the bread")
   expect reply(tab) == "“I'm your father, and that's for your first cousin.”"
-  expect stars(tab) == "2 of 3 stars"
+  expect stars_label(tab) == "2 of 3 stars"
 }
 
 test "directions lead from guest to guest, and the second question costs a star" {
@@ -72,15 +71,15 @@ test "directions lead from guest to guest, and the second question costs a star"
   tab.click("Ask the way")
   expect tab.texts(css(".bubble")) == ["← You want my first cousin once removed!"]
   expect reply(tab).ends_with("Ask my great-aunt Esme. He's her son.”")
-    and stars(tab) == "3 of 3 stars"
+    and stars_label(tab) == "3 of 3 stars"
   tab.click("Go to Esme")
   wait(3s)
   tab.click("Ask the way")
   expect reply(tab) == "“You want my son Liam, 9 seats to the right.”"
-    and stars(tab) == "2 of 3 stars"
+    and stars_label(tab) == "2 of 3 stars"
   tab.click("Go to Liam")
   tab.click("Hand over the bread")
-  expect tab.is_visible("Delivered!") and stars(tab) == "2 of 3 stars"
+  expect tab.is_visible("Delivered!") and stars_label(tab) == "2 of 3 stars"
 }
 
 test "marks show every first cousin, and go when the dish arrives" {
@@ -103,9 +102,9 @@ test "progress outlasts a reload, is shared with another tab, and is kept for ea
   tab.click("Rory Honey")
   tab.click("Hand over the bread")
   tab.reload()
-  expect stars(tab) == "2 of 3 stars" and stars(other) == "2 of 3 stars"
+  expect stars_label(tab) == "2 of 3 stars" and stars_label(other) == "2 of 3 stars"
   tab.visit("/?family=2")
-  expect stars(tab) == "3 of 3 stars"
+  expect stars_label(tab) == "3 of 3 stars"
 }
 
 test "a save that skips ahead, or a family that isn't a number, starts afresh" {
@@ -114,8 +113,6 @@ test "a save that skips ahead, or a family that isn't a number, starts afresh" {
   tab.visit("/?family=nonsense")
   expect tab.is_visible("Errand 1 of 8") and tab.is_visible("Liam Mensah")
 }
-
-fn saved(tab: BrowserTab) -> Text { tab.stored(:local, "meals") else "" }
 
 test "no number of questions or wrong guests delivers the dish, and the target still can" {
   tab = open()
@@ -129,7 +126,7 @@ test "no number of questions or wrong guests delivers the dish, and the target s
   tab.click("Ask the way")
   expect not tab.is_visible("Delivered!")
   tab.click("Hand over the bread")
-  expect tab.is_visible("Delivered!") and stars(tab) == "1 of 3 stars"
+  expect tab.is_visible("Delivered!") and stars_label(tab) == "1 of 3 stars"
 }
 
 test "a first cousin who doesn't fit the details can't take the bread" {
@@ -137,7 +134,8 @@ test "a first cousin who doesn't fit the details can't take the bread" {
   tab.click("Umar Mensah")
   tab.click("Hand over the bread")
   expect reply(tab) == "“Close, but that's for someone who is wearing blue.”"
-  expect tab.is_visible("Take the bread to your first cousin") and stars(tab) == "2 of 3 stars"
+  expect tab.is_visible("Take the bread to your first cousin")
+    and stars_label(tab) == "2 of 3 stars"
 }
 
 test "two tabs share one score, and the dish earns its stars once" {
@@ -152,7 +150,8 @@ test "two tabs share one score, and the dish earns its stars once" {
   other.press("g")
   other.click("Next errand")
   expect tab.is_visible("Errand 2 of 8")
-  expect saved(tab) == `{"by_seed":[[1,{"errand":1,"earned":[2],"asked":[],"refused":[]}]]}`
+  expect saved(tab, "meals")
+    == `{"by_seed":[[1,{"errand":1,"earned":[2],"asked":[],"refused":[]}]]}`
 }
 
 test "a tab that has fallen behind can't complete a later errand with an earlier one's guest" {
@@ -161,7 +160,7 @@ test "a tab that has fallen behind can't complete a later errand with an earlier
   later = `{"by_seed":[[1,{"errand":1,"earned":[2],"asked":[],"refused":[]}]]}`
   tab.store(:local, "meals", later, is_heard: false)
   tab.click(each("Hand over the bread", "Ask the way"))
-  expect saved(tab) == later and tab.is_visible("Errand 2 of 8")
+  expect saved(tab, "meals") == later and tab.is_visible("Errand 2 of 8")
 }
 
 test "going on to a late errand keeps every star, in this family and in others" {
@@ -170,7 +169,7 @@ test "going on to a late errand keeps every star, in this family and in others" 
   earned = `"earned":[1,2,3,1,2,3,1,2,3,1,2,1]`
   tab.store(:local, "meals", `{"by_seed":[` + other_family + `,[1,{"errand":11,` + earned + `}]]}`)
   tab.click("Next errand")
-  expect saved(tab)
+  expect saved(tab, "meals")
     == `{"by_seed":[` + other_family + `,[1,{"errand":12,` + earned + `,"asked":[],"refused":[]}]]}`
 }
 
@@ -306,11 +305,9 @@ test "when a search has scrolled a phone's errand away, the sign points up at it
   expect not tab.bounding_box(sign).overlaps(tab.bounding_box(css(".guest-card h2")))
 }
 
-type Hand = finger | mouse | keys
-
 test "the sign leads to every detail by touch, mouse or keys, even if they can't all show at once" {
   set_time_limit(2m)
-  hand = each(Hand.all)
+  input = each(Input.all)
   tab = open_at_errand(664, 19)
   tab.resize(320, 180)
   tab.press("left")
@@ -318,18 +315,7 @@ test "the sign leads to every detail by touch, mouse or keys, even if they can't
   var seen = Set<Int>()
   for _ in 0..2 {
     expect expect_true_sign(tab)
-    match hand {
-      :finger => tab.tap(sign)
-      :mouse => tab.click(sign)
-      :keys => {
-        for _ in 0..12 {
-          if not tab.is_focused(sign) { tab.press("tab") }
-        }
-
-        tab.press("enter")
-      }
-    }
-
+    press_by(tab, input, sign, most_tabs: 12)
     expect expect_true_sign(tab)
     for i, detail in tab.bounding_boxes(css(".errand li")) {
       is_clear = unreadable(tab, "li:nth-child({i + 1})") == 0
@@ -418,34 +404,19 @@ test "in any window, the sign shows just when one of a note's eight details does
   }
 }
 
-fn press_by(tab: BrowserTab, hand: Hand, label: Str) {
-  match hand {
-    :finger => tab.tap(label)
-    :mouse => tab.click(label)
-    :keys => {
-      for _ in 0..40 {
-        if tab.is_focused(label) { break }
-        tab.press("tab")
-      }
-
-      tab.press("enter")
-    }
-  }
-}
-
 test "on a small phone, a note can be carried by touch, mouse or keys, and each step is in view" {
   set_time_limit(4m)
-  hand = each(Hand.all)
+  input = each(Input.all)
   tab = open_at_errand(1, 7)
   tab.resize(320, 568)
   go_to_seat(tab, 2225)
-  for label in ["Notes", "Pick up note 2"] { press_by(tab, hand, label) }
+  for label in ["Notes", "Pick up note 2"] { press_by(tab, input, label) }
   expect unreadable(tab, "h2") == 0
-  for label in ["Mark them on the tree", "Spell it out"] { press_by(tab, hand, label) }
-  expect card_stars(tab) == 1 and unreadable(tab, ".spelled-out") == 0
-  press_by(tab, hand, "Hand over the note")
+  for label in ["Mark them on the tree", "Spell it out"] { press_by(tab, input, label) }
+  expect stars_drawn(tab) == 1 and unreadable(tab, ".spelled-out") == 0
+  press_by(tab, input, "Hand over the note")
   expect tab.count(css(".chain li")) == 6 and unreadable(tab, ".chain li, footer") == 0
-  press_by(tab, hand, "Back to the errand")
+  press_by(tab, input, "Back to the errand")
   expect tab.is_visible("Errand 7 of 8") and unreadable(tab, "h2") == 0
 }
 
@@ -476,7 +447,7 @@ test "on a phone, Cole's note shows whole once Molly has it" {
   tab.resize(390, 844)
   go_to_seat(tab, 2210)
   tab.click("Hand over the note")
-  expect tab.is_visible("Delivered!") and card_stars(tab) == 3
+  expect tab.is_visible("Delivered!") and stars_drawn(tab) == 3
   expect unreadable(tab, "h2, .stars, .chain li, footer button") == 0
 }
 

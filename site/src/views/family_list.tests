@@ -1,5 +1,7 @@
 import test_tabs { BrowserTab, css, wait }
-import ./helpers { chosen_head, go_to_seat, is_in_window, open_at_errand }
+import ../testing/layout { chosen_head, is_in_window }
+import ../testing/readings { stars_label }
+import ../testing/steps { Input, go_to_seat, open_at_errand }
 
 with test_tabs
 
@@ -33,7 +35,7 @@ test "Rory, Millie and Cole list their families, for free" {
   expect listed(tab) == ["Lara Goodwin wife", "Quinn Vega son", "Sam Vega son"]
   expect tab.is_visible(no_parents)
   tab.press("escape")
-  expect tab.attribute(css(".errand .stars"), "aria-label") == "3 of 3 stars"
+  expect stars_label(tab) == "3 of 3 stars"
 }
 
 test "her own card lists her family, and her father's list leads back to it" {
@@ -48,17 +50,15 @@ test "her own card lists her family, and her father's list leads back to it" {
   expect tab.count(css(".welcome")) == 1 and tab.is_visible("Your chair")
 }
 
-type Hand = finger | mouse | keys
-
 test "on a small phone, all of Rory's family can be pressed by touch, mouse or keys" {
   set_time_limit(4m)
-  hand = each(Hand.all)
+  input = each(Input.all)
   tab = open_at_errand(1, 1)
   tab.resize(320, 568)
   for place, entry in rorys_family {
     go_to_seat(tab, 2123)
     row = css(".family-list li:nth-child({place + 1}) button")
-    match hand {
+    match input {
       :finger => {
         tab.tap("Family")
         tab.tap(row)

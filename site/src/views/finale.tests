@@ -1,5 +1,6 @@
 import test_tabs { BrowserTab, css, open_blank_tab, open_tab }
-import ./helpers { go_to_seat, is_in_window, is_inside, skip_to_errand }
+import ../testing/layout { is_in_window, is_inside }
+import ../testing/steps { go_to_seat, skip_to_errand }
 
 with test_tabs
 

@@ -1,5 +1,6 @@
 import test_tabs { BrowserTab, css, open_tab, wait }
-import ./helpers { chosen_head, go_to_seat, is_in_window, open_at_errand }
+import ../testing/layout { chosen_head, is_in_window }
+import ../testing/steps { go_to_seat, open_at_errand }
 
 with test_tabs
 

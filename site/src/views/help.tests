@@ -1,17 +1,16 @@
 import test_tabs { BrowserTab, css, open_blank_tab }
-import ./helpers { go_to_seat, is_in_window, is_inside, open_at_errand }
+import ../testing/layout { is_in_window, is_inside }
+import ../testing/steps { Input, go_to_seat, open_at_errand }
 
 with test_tabs
 
 const box = "Leave out colors"
 
-type Hand = finger | mouse | keys
-
 test "on a small phone, the box needs no scrolling, and works by touch, mouse or keys" {
   set_time_limit(2m)
-  hand = each(Hand.all)
+  input = each(Input.all)
   tab = open_blank_tab()
-  if hand == :finger { tab.add_touch_screen() }
+  if input == :finger { tab.add_touch_screen() }
   tab.resize(320, 568)
   tab.visit("/")
   tab.press("?")
@@ -21,9 +20,9 @@ test "on a small phone, the box needs no scrolling, and works by touch, mouse or
     expect is_inside(part, tab.bounding_box(css(".help"))) and is_in_window(tab, part)
   }
 
-  if hand == :keys { tab.press("tab") }
+  if input == :keys { tab.press("tab") }
   for is_wanted in [true, false] {
-    match hand {
+    match input {
       :finger => tab.tap(css("#colors-effect"))
       :mouse => tab.click(box)
       :keys => tab.press("space")

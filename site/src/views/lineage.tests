@@ -1,5 +1,5 @@
 import test_tabs { BoundingBox, css }
-import ./helpers { go_to_seat, open_with_note }
+import ../testing/steps { go_to_seat, open_with_note }
 
 with test_tabs
 

@@ -1,5 +1,6 @@
 import test_tabs { BrowserTab, css }
-import ./helpers { card_stars, go_to_seat, open_at_errand }
+import ../testing/readings { stars_drawn }
+import ../testing/steps { go_to_seat, open_at_errand }
 
 with test_tabs
 
@@ -46,7 +47,7 @@ test "the list has each dish with its guest and stars, and totals the notes that
   expect tab.texts(css("tbody button")) == ["Pick up note 3", "Pick up note 4"]
   expect tab.texts(css(".total")) == ["2 notes delivered, for 5 stars."]
   tab.click("Pick up note 3")
-  expect card_stars(tab) == 2
+  expect stars_drawn(tab) == 2
 }
 
 test "a long meal's last note can be picked up" {

@@ -2,7 +2,8 @@ import test_tabs { BoundingBox, BrowserTab, css, open_tab, wait }
 import ../rules/family { Family }
 import ../rules/kinship
 import ../rules/reunion { Reunion, generate }
-import ./helpers { card_stars, go_to_seat, marked_seats, open_at_errand, open_with_note }
+import ../testing/readings { marked_seats, stars_drawn }
+import ../testing/steps { go_to_seat, open_at_errand, open_with_note }
 
 with test_tabs
 
@@ -135,7 +136,7 @@ test "Will's face hides none of the eight marks for Leah's note" {
   go_to_seat(tab, 2225)
   tab.click("Hand over the note")
   expect tab.is_visible("Lara Goodwin, Leah's half-first cousin once removed, has the note.")
-  expect card_stars(tab) == 2
+  expect stars_drawn(tab) == 2
 }
 
 fn face_of(party: Reunion, seat_number: Int) -> Text {
