@@ -1,6 +1,8 @@
 import test_tabs { BrowserTab, css, open_tab, wait }
 import ./rules/reunion { generate }
 import ./testing/layout { is_in_window, is_inside }
+import ./testing/readings { heading }
+import ./testing/steps { go_to_guest, go_to_seat, save_progress, skip_to_errand }
 
 with test_tabs
 
@@ -41,8 +43,7 @@ test "the keys stop at the end of the table, and are left alone in the search fi
   tab.press("/")
   tab.press("g")
   expect tab.value("Find a guest") == "g"
-  tab.type("Find a guest", "1")
-  tab.press("enter")
+  go_to_seat(tab, 1)
   tab.press("left")
   wait(3s)
   expect tab.has_text(css(".guest-card h2"), "seat 1")
@@ -64,8 +65,7 @@ test "an arrow key goes just one seat, at any zoom and anywhere along the table"
   tab = open_tab("/")
   tab.set_frame_rate(1)
   var seat: Int = each(0, party.seat(party.player) - 2, party.size() - 2)
-  tab.type("Find a guest", "{seat + 1}")
-  tab.press("enter")
+  go_to_seat(tab, seat + 1)
   for _ in 0..each(0, 4, 9) { tab.press("-") }
 
   for key in ["right", "right", "right", "left", "left", "left", "left"] {
@@ -102,8 +102,7 @@ test "a guest from one family isn't still chosen in the next" {
 test "nothing runs off the side of a phone, a tablet or a laptop" {
   tab = open_tab("/")
   tab.resize(each(360, 800, 1280), 720)
-  tab.type("Find a guest", "1")
-  tab.press("enter")
+  go_to_seat(tab, 1)
   for part in ["main", "main > header", ".overview", ".cards", ".guest-card", ".errand"] {
     expect not tab.overflows_horizontally(css(part))
   }
@@ -112,7 +111,7 @@ test "nothing runs off the side of a phone, a tablet or a laptop" {
 test "the buttons for the lemonade fit a phone" {
   tab = open_tab("/")
   tab.resize(360, 640)
-  tab.store(:local, "meals", `{"by_seed":[[1,{"errand":5,"earned":[3,3,3,3,3]}]]}`)
+  skip_to_errand(tab, 1, 6)
   tab.press("left")
   expect tab.is_visible("Hand over the lemonade")
   last = tab.bounding_box("On the tree")
@@ -124,9 +123,8 @@ test "every button is whole and on the screen, on each side of where the layout 
   set_time_limit(2m)
   tab = open_tab("/")
   tab.set_reduced_motion(true)
-  tab.store(:local, "meals", `{"by_seed":[[1,{"errand":5,"earned":[3,3,3,3,3]}]]}`)
-  tab.type("Find a guest", "1")
-  tab.press("enter")
+  skip_to_errand(tab, 1, 6)
+  go_to_seat(tab, 1)
 
   for key in ["a", "t", "?"] {
     tab.press(key)
@@ -158,8 +156,7 @@ test "turning a tablet on the way to a guest still ends at the table" {
   tab = open_tab("/")
   tab.resize(1100, 600)
   tab.set_frame_rate(4)
-  tab.type("Find a guest", "500")
-  tab.press("enter")
+  go_to_seat(tab, 500)
   wait(600ms)
   tab.resize(800, 1200)
   wait(4s)
@@ -221,10 +218,8 @@ test "a link and a save lead back to the same errand, after the toast too" {
   expect tab.is_visible("You're Paula Dubois, and everyone here is family.")
   tab.store(:local, "meals", `{"by_seed":[[42,{"errand":8,"earned":[3,2,3,3,1,3,2,3]}]]}`)
   tab.reload()
-  expect tab.texts(css(".errand h2"))
-    == ["Take the bread to your third cousin twice removed's former wife"]
-  tab.type("Find a guest", "Flora Drake")
-  tab.press("enter")
+  expect heading(tab) == "Take the bread to your third cousin twice removed's former wife"
+  go_to_guest(tab, "Flora Drake")
   tab.click("Hand over the bread")
   expect tab.is_visible("Delivered!")
 }
@@ -268,7 +263,7 @@ test "every dialog opens at its top, in any window" {
   set_time_limit(3m)
   button = each("Stand for the toast", "Notes", "Family", "How to play")
   tab = open_tab("/")
-  tab.store(:local, "meals", `{"by_seed":[[1,{"errand":7,"earned":[3,3,3,3,3,3,3,3]}]]}`)
+  save_progress(tab, 1, 8, [3, 3, 3, 3, 3, 3, 3, 3])
   for (width, height) in [
     (320, 568), (375, 667), (844, 390), (320, 200), (1280, 500), (1400, 840),
   ] {

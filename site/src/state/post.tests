@@ -3,7 +3,7 @@ import test_tabs { BrowserTab, css }
 import ../rules/reunion { generate }
 import ../testing/lookalikes { lookalikes }
 import ../testing/readings { heading, marked_seats, reply, saved, stars_drawn }
-import ../testing/steps { go_to_seat, offer, open_at_errand, open_with_note }
+import ../testing/steps { go_to_seat, offer, open_at_errand, open_with_note, pick_up_note }
 
 with test_tabs
 
@@ -13,8 +13,7 @@ test "Liam's note goes to Cecily, with no directions, and just once" {
   set_time_limit(2m)
   tab = open_at_errand(1, 1)
   tab.resize(1400, 840)
-  go_to_seat(tab, 2121)
-  tab.click("Hand over the bread")
+  offer(tab, "bread", 2121)
   tab.click("Carry Liam's note")
   expect heading(tab) == "Take Liam Mensah's note to his great-great-grandmother"
   expect tab.is_visible("He has just one.") and tab.count(css(".details")) == 0
@@ -60,8 +59,7 @@ test "an old save has its notes, and Leah's keeps its stars apart from the erran
   expect tab.is_visible("Errand 7 of 8") and stars_drawn(tab) == 2
 
   tab.reload()
-  tab.click("Notes")
-  tab.click("Pick up note 2")
+  pick_up_note(tab, 2)
   expect stars_drawn(tab) == 2
   expect tab.texts(css(".details li"))
     == ["has straight hair 7 left", "is wearing purple 3 left", "wears glasses 1 left"]
@@ -82,8 +80,7 @@ test "a note hides the errand's marks and directions, and putting it down brings
   tab.click("Ask the way")
   before = (tab.texts(css(".cards")), tab.attribute(css(".ticks"), "d"), saved(tab, "meals"))
 
-  tab.click("Notes")
-  tab.click("Pick up note 2")
+  pick_up_note(tab, 2)
   expect tab.count(css(".ticks")) == 0 and reply(tab) == "“You're my daughter.”"
   for button in ["Hand over the note", "Spell it out", "Mark them on the tree", "Walk over"] {
     tab.click(button)
@@ -148,8 +145,7 @@ test "a note's line shows only once it has arrived, and gives way to a guest who
 test "Leo's note is for Ian, and not for Pia" {
   set_time_limit(2m)
   tab = open_at_errand(24, 1)
-  go_to_seat(tab, 1880)
-  tab.click("Hand over the bread")
+  offer(tab, "bread", 1880)
   tab.click("Carry Leo's note")
   expect heading(tab) == "Take Leo Garcia's note to his first cousin"
     and tab.is_visible("He has 3.")
@@ -222,8 +218,7 @@ test "if the errands start afresh, the note that was in hand waits to be picked 
   tab = open_with_note(1, 1)
   tab.store(:local, "meals", "damaged")
   tab.reload()
-  go_to_seat(tab, 2121)
-  tab.click("Hand over the bread")
+  offer(tab, "bread", 2121)
   expect tab.is_visible("Carry Liam's note")
 }
 

@@ -1,7 +1,9 @@
 // "Leave out colors", played on the page.
 import test_tabs { BrowserTab, css, open_tab }
-import ../testing/readings { reply, saved, stars_drawn }
-import ../testing/steps { go_to_seat, open_at_errand, open_with_note, press_colors_box }
+import ../testing/readings { heading, reply, saved, stars_drawn }
+import ../testing/steps {
+  go_to_seat, offer, open_at_errand, open_with_note, pick_up_note, press_colors_box,
+}
 
 with test_tabs
 
@@ -48,8 +50,7 @@ test "in an old save, the cake loses its blond hair, and Hal keeps his and takes
 test "Willa gives her reason from the details that are shown, and costs just one star" {
   set_time_limit(2m)
   tab = open_at_errand(2, 2)
-  go_to_seat(tab, 1088)
-  tab.click("Hand over the gravy")
+  offer(tab, "gravy", 1088)
   expect reply(tab) == "“Close, but that's for someone who is wearing blue.”"
 
   press_colors_box(tab)
@@ -66,8 +67,7 @@ test "Willa gives her reason from the details that are shown, and costs just one
 
   press_colors_box(tab)
   expect details(tab).has("is wearing blue 3 left")
-  go_to_seat(tab, 1109)
-  tab.click("Hand over the gravy")
+  offer(tab, "gravy", 1109)
   expect tab.is_visible("Gemma Ortiz, your second cousin once removed, has the gravy.")
   expect stars_drawn(tab) == 2
 }
@@ -76,17 +76,13 @@ test "Lily's note leads to Noor without colors" {
   set_time_limit(2m)
   tab = open_at_errand(7, 9)
   press_colors_box(tab)
-  tab.click("Notes")
-  tab.click("Pick up note 8")
-  expect tab.texts(css(".errand h2"))
-    == ["Take Lily Hassani's note to her half-first cousin once removed"]
+  pick_up_note(tab, 8)
+  expect heading(tab) == "Take Lily Hassani's note to her half-first cousin once removed"
   expect tab.is_visible("She has 5.")
   expect details(tab) == ["wears glasses 3 left", "is a woman 1 left"]
-  go_to_seat(tab, 2328)
-  tab.click("Hand over the note")
+  offer(tab, "note", 2328)
   expect reply(tab) == "“Close, but that's for someone who wears glasses.”"
-  go_to_seat(tab, 2324)
-  tab.click("Hand over the note")
+  offer(tab, "note", 2324)
   expect tab.is_visible("Noor Bell, Lily's half-first cousin once removed, has the note.")
   expect stars_drawn(tab) == 2
 }
@@ -135,8 +131,7 @@ test "the box rewords a note in hand and its refusal, and leaves its hints and s
   set_time_limit(2m)
   tab = open_with_note(1, 2)
   tab.click("Mark them on the tree")
-  go_to_seat(tab, 2193)
-  tab.click("Hand over the note")
+  offer(tab, "note", 2193)
   usual = (details(tab), reply(tab))
   expect reply(tab) == "“Close, but that's for someone who is wearing purple.”"
   before = (tab.attribute(css(".ticks"), "d"), saves(tab))

@@ -11,8 +11,12 @@ pub fn open_at_errand(family: Int, number: Int) -> BrowserTab {
 }
 
 pub fn skip_to_errand(tab: BrowserTab, family: Int, number: Int) {
-  earned = List.filled(number - 1, "3").join(",")
-  progress = "\{\"errand\":{number - 1},\"earned\":[{earned}]}"
+  save_progress(tab, family, number, List.filled(number - 1, 3))
+}
+
+// The errand has been delivered if `earned` has its stars too.
+pub fn save_progress(tab: BrowserTab, family: Int, errand: Int, earned: [Int]) {
+  progress = "\{\"errand\":{errand - 1},\"earned\":[{earned.map(stars => "{stars}").join(",")}]}"
   tab.store(:local, "meals", "\{\"by_seed\":[[{family},{progress}]]}")
 }
 
@@ -27,10 +31,16 @@ pub fn put_note_in_hand(tab: BrowserTab, family: Int, number: Int) {
   tab.store(:local, "notes", "\{\"by_seed\":[[{family},\{\"in_hand\":{number - 1}}]]}")
 }
 
-pub fn go_to_seat(tab: BrowserTab, number: Int) {
-  tab.type("Find a guest", "{number}")
+pub fn pick_up_note(tab: BrowserTab, number: Int) {
+  for label in ["Notes", "Pick up note {number}"] { tab.click(label) }
+}
+
+pub fn go_to_guest(tab: BrowserTab, name: Str) {
+  tab.type("Find a guest", name)
   tab.press("enter")
 }
+
+pub fn go_to_seat(tab: BrowserTab, number: Int) { go_to_guest(tab, "{number}") }
 
 // `thing` is "note", or the name of a dish.
 pub fn offer(tab: BrowserTab, thing: Str, seat_number: Int) {

@@ -3,10 +3,10 @@ import test_tabs { BrowserTab, css, open_blank_tab, open_tab, wait }
 import ../rules/notes
 import ../rules/reunion { generate }
 import ../testing/layout { chosen_head, is_in_window, is_inside }
-import ../testing/readings { reply, saved, stars_drawn, stars_label }
+import ../testing/readings { heading, reply, saved, stars_drawn, stars_label }
 import ../testing/steps {
-  Input, go_to_seat, open_at_errand, open_with_note, press_by, press_colors_box, put_note_in_hand,
-  skip_to_errand,
+  Input, go_to_guest, go_to_seat, offer, open_at_errand, open_with_note, press_by, press_colors_box,
+  put_note_in_hand, skip_to_errand,
 }
 
 with test_tabs
@@ -19,15 +19,15 @@ fn open() -> BrowserTab {
 
 test "the errand narrows nine first cousins down to one" {
   tab = open()
-  expect tab.texts(css(".errand h2")) == ["Take the bread to your first cousin"]
+  expect heading(tab) == "Take the bread to your first cousin"
   expect tab.is_visible("You have 9.")
   expect tab.texts(css(".errand li")) == ["is wearing blue 2 left", "has a Roman nose 1 left"]
 }
 
 test "a long errand shows all seven of its details, and the last leaves one guest" {
   tab = open_tab("/?family=76")
-  tab.store(:local, "meals", `{"by_seed":[[76,{"errand":6,"earned":[3,3,3,3,3,3]}]]}`)
-  expect tab.texts(css(".errand h2")) == ["Take the pie to your fourth cousin"]
+  skip_to_errand(tab, 76, 7)
+  expect heading(tab) == "Take the pie to your fourth cousin"
   expect tab.is_visible("You have 197.")
   expect tab.texts(css(".errand li")) == [
     "has straight hair 40 left",
@@ -47,7 +47,7 @@ test "the right guest takes the dish, and the next errand is the gravy" {
   expect tab.is_visible("Liam Mensah, your first cousin, has the bread.")
   expect stars_label(tab) == "3 of 3 stars" and not tab.is_visible("Ask the way")
   tab.double_click("Next errand")
-  expect tab.texts(css(".errand h2")) == ["Take the gravy to your second cousin once removed"]
+  expect heading(tab) == "Take the gravy to your second cousin once removed"
   expect tab.is_visible("Errand 2 of 8") and tab.is_visible("Ask the way")
 }
 
@@ -121,8 +121,7 @@ test "no number of questions or wrong guests delivers the dish, and the target s
     expect tab.is_visible("Take the bread to your first cousin")
   }
 
-  tab.type("Find a guest", "Liam Mensah")
-  tab.press("enter")
+  go_to_guest(tab, "Liam Mensah")
   tab.click("Ask the way")
   expect not tab.is_visible("Delivered!")
   tab.click("Hand over the bread")
@@ -177,9 +176,8 @@ test "the twenty-fifth errand is its own, and directions lead to its target" {
   set_time_limit(2m)
   tab = open_tab("/")
   tab.set_frame_rate(1)
-  earned = List.filled(24, "2").join(",")
-  tab.store(:local, "meals", `{"by_seed":[[1,{"errand":24,"earned":[` + earned + `]}]]}`)
-  expect tab.texts(css(".errand h2")) == ["Take the bread to your fifth cousin's wife"]
+  skip_to_errand(tab, 1, 25)
+  expect heading(tab) == "Take the bread to your fifth cousin's wife"
 
   tab.click("Rory Honey")
   tab.click("Ask the way")
@@ -209,7 +207,7 @@ fn unreadable(tab: BrowserTab, parts: Str) -> Int {
 test "all four details of the pie's errand show on a small laptop" {
   tab = open_at_errand(1, 7)
   tab.resize(1024, 640)
-  expect tab.texts(css(".errand h2")) == ["Take the pie to your fourth cousin"]
+  expect heading(tab) == "Take the pie to your fourth cousin"
   expect tab.texts(css(".errand li")) == [
     "wears glasses 71 left",
     "has blond hair 10 left",
@@ -424,8 +422,7 @@ test "on a small phone, a delivery leaves the note and the toast clear of the gu
   set_time_limit(2m)
   tab = open_at_errand(1, 8)
   tab.resize(320, 553)
-  tab.type("Find a guest", "Hal Tan")
-  tab.press("enter")
+  go_to_guest(tab, "Hal Tan")
   tab.click("Hand over the cake")
   expect tab.is_visible("Carry Hal's note") and unreadable(tab, "footer") == 0
 }
@@ -445,8 +442,7 @@ test "on a phone, Cole's note shows whole once Molly has it" {
   set_time_limit(2m)
   tab = open_with_note(1, 5)
   tab.resize(390, 844)
-  go_to_seat(tab, 2210)
-  tab.click("Hand over the note")
+  offer(tab, "note", 2210)
   expect tab.is_visible("Delivered!") and stars_drawn(tab) == 3
   expect unreadable(tab, "h2, .stars, .chain li, footer button") == 0
 }

@@ -1,13 +1,13 @@
 import test_tabs { BrowserTab, css, open_blank_tab, open_tab }
 import ../testing/layout { is_in_window, is_inside }
-import ../testing/steps { go_to_seat, skip_to_errand }
+import ../testing/steps { go_to_seat, save_progress, skip_to_errand }
 
 with test_tabs
 
 // The cake has just been delivered.
 fn at_the_toast() -> BrowserTab {
   tab = open_tab("/")
-  tab.store(:local, "meals", `{"by_seed":[[1,{"errand":7,"earned":[3,2,3,3,1,3,2,3]}]]}`)
+  save_progress(tab, 1, 8, [3, 2, 3, 3, 1, 3, 2, 3])
   tab.click("Stand for the toast")
   tab
 }

@@ -2,6 +2,8 @@
 // sister Esme are the children of Millie and Floyd. Liam and Umar are Esme's sons, and Kai is
 // Umar's.
 import test_tabs { BrowserTab, css, open_tab, wait }
+import ../testing/readings { reply }
+import ../testing/steps { go_to_guest, go_to_seat }
 
 with test_tabs
 
@@ -16,7 +18,7 @@ test "a guest says how they're related, and the card shows both lines" {
   tab = talking_to("Kai Mensah")
   expect tab.texts(css(".relation")) == ["Your first cousin once removed"]
   expect tab.has_text(css(".bubble"), "I'm your first cousin once removed.")
-  expect tab.texts(css(".reply")) == ["“Millie is your grandmother, and my great-grandmother.”"]
+  expect reply(tab) == "“Millie is your grandmother, and my great-grandmother.”"
   expect tab.texts(css(".ancestors button")) == ["Millie", "Floyd"]
   expect tab.texts(css(`[aria-label="Your line"] li`)) == ["Rory", "You"]
   expect tab.texts(css(`[aria-label="Their line"] li`)) == ["Esme", "Umar", "Kai"]
@@ -52,8 +54,7 @@ test "a drag that begins on a guest doesn't greet them, and her own chair ends t
 
 test "a guest who's related in three ways gives the closest, and then the others" {
   tab = open_tab("/")
-  tab.type("Find a guest", "Amir Nowak")
-  tab.press("enter")
+  go_to_guest(tab, "Amir Nowak")
   expect tab.texts(css(".relation")) == ["Your fifth cousin"]
   expect tab.texts(css(".also"))
     == ["Also your fifth cousin by another line, and your fifth cousin's husband"]
@@ -61,8 +62,7 @@ test "a guest who's related in three ways gives the closest, and then the others
 
 test "a guest who's related in twelve ways gives them all" {
   tab = open_tab("/?family=22")
-  tab.type("Find a guest", "929")
-  tab.press("enter")
+  go_to_seat(tab, 929)
   expect tab.texts(css(".relation")) == ["Your third cousin's husband"]
   expect tab.texts(css(".also")) == [
     "Also your fourth cousin"
@@ -75,8 +75,7 @@ test "a guest who's related in twelve ways gives them all" {
 
 test "a distant half cousin says so, and the card shows just the one shared ancestor" {
   tab = open_tab("/?family=74")
-  tab.type("Find a guest", "2661")
-  tab.press("enter")
+  go_to_seat(tab, 2661)
   expect tab.texts(css(".relation")) == ["Your half-fourth cousin once removed"]
   expect tab.count(css(".ancestors button")) == 1
   expect tab.count(css(`[aria-label="Your line"] li`)) == 5

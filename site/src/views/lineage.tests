@@ -1,5 +1,5 @@
 import test_tabs { BoundingBox, css }
-import ../testing/steps { go_to_seat, open_with_note }
+import ../testing/steps { offer, open_with_note }
 
 with test_tabs
 
@@ -20,8 +20,7 @@ test "a delivered note joins each face to the next, with a double line for a mar
   set_time_limit(2m)
   (number, seat) = each((1, 2109), (5, 2210))
   tab = open_with_note(1, number)
-  go_to_seat(tab, seat)
-  tab.click("Hand over the note")
+  offer(tab, "note", seat)
   first = if number == 5 { [double, single][..] } else { [single][..] }
   for (width, height) in [(320, 568), (1280, 720)] {
     tab.resize(width, height)

@@ -1,6 +1,6 @@
 import test_tabs { BrowserTab, css }
 import ../testing/readings { stars_drawn }
-import ../testing/steps { go_to_seat, open_at_errand }
+import ../testing/steps { go_to_seat, offer, open_at_errand, pick_up_note, save_progress }
 
 with test_tabs
 
@@ -23,7 +23,7 @@ test "a new game has nothing to pick up" {
 test "the list has each dish with its guest and stars, and totals the notes that have arrived" {
   set_time_limit(2m)
   tab = open_at_errand(1, 1)
-  tab.store(:local, "meals", `{"by_seed":[[1,{"errand":5,"earned":[1,3,2,3,1]}]]}`)
+  save_progress(tab, 1, 6, [1, 3, 2, 3, 1])
   for (number, seats) in [
     (1, [2109][..]),
     (5, [2123, 2210][..]),
@@ -62,13 +62,11 @@ test "a long meal's last note can be picked up" {
 test "the cake's note can be carried before the toast, which counts only errands" {
   set_time_limit(2m)
   tab = open_at_errand(1, 1)
-  tab.store(:local, "meals", `{"by_seed":[[1,{"errand":7,"earned":[3,2,3,3,1,3,2,3]}]]}`)
+  save_progress(tab, 1, 8, [3, 2, 3, 3, 1, 3, 2, 3])
   tab.click(css(".errand footer button:first-child"))
   expect tab.is_visible("Note 8")
-  tab.click("Notes")
-  tab.click("Pick up note 1")
-  go_to_seat(tab, 2109)
-  tab.click("Hand over the note")
+  pick_up_note(tab, 1)
+  offer(tab, "note", 2109)
   tab.click("Back to the errand")
   tab.click("Stand for the toast")
   expect tab.texts(css(".total")) == ["2,997 glasses are raised. You earned 20 of 24 stars."]

@@ -3,7 +3,7 @@ import ../rules/family { Family }
 import ../rules/kinship
 import ../rules/reunion { Reunion, generate }
 import ../testing/readings { marked_seats, stars_drawn }
-import ../testing/steps { go_to_seat, open_at_errand, open_with_note }
+import ../testing/steps { go_to_seat, offer, open_at_errand, open_with_note }
 
 with test_tabs
 
@@ -133,8 +133,7 @@ test "Will's face hides none of the eight marks for Leah's note" {
   expect tab.texts(css(".relative.chosen")) == ["Will"]
   expect clear_dots(tab) == [167, 2193, 2199, 2203, 2210, 2215, 2221, 2225]
 
-  go_to_seat(tab, 2225)
-  tab.click("Hand over the note")
+  offer(tab, "note", 2225)
   expect tab.is_visible("Lara Goodwin, Leah's half-first cousin once removed, has the note.")
   expect stars_drawn(tab) == 2
 }
