@@ -3,8 +3,8 @@ import test_tabs { css }
 import ../rules/errands
 import ../rules/reunion { generate }
 import ../testing/lookalikes { lookalikes }
-import ../testing/readings { reply, stars_label }
-import ../testing/steps { offer, open_at_errand }
+import ../testing/readings { marked_seats, reply, stars_drawn, stars_label }
+import ../testing/steps { go_to_seat, offer, open_at_errand }
 
 with test_tabs
 
@@ -48,4 +48,26 @@ test "nobody takes the dish for missing just one detail, sharing a name or sitti
 
   offer(tab, wanted.dish.name, guests.seat(wanted.target) + 1)
   expect tab.is_visible("Delivered!")
+}
+
+test "an errand's marks don't outlast a reload" {
+  set_time_limit(2m)
+  tab = open_at_errand(1, 1)
+  tab.click("Mark them on the tree")
+  expect marked_seats(tab).size == 9
+  tab.reload()
+  expect marked_seats(tab) == [] and tab.is_visible("Mark them on the tree")
+}
+
+test "after a reload, a guest who gave directions and then refused the dish gives the directions" {
+  set_time_limit(2m)
+  tab = open_at_errand(1, 1)
+  go_to_seat(tab, 2123)
+  for label in ["Ask the way", "Hand over the bread"] { tab.click(label) }
+  expect reply(tab) == "“I'm your father, and that's for your first cousin.”"
+  tab.reload()
+  go_to_seat(tab, 2123)
+  expect reply(tab)
+    == "“You want my nephew, a few chairs to the left. Ask my sister Esme. He's her son.”"
+  expect stars_drawn(tab) == 2 and stars_label(tab) == "2 of 3 stars"
 }

@@ -3,7 +3,9 @@ import test_tabs { BrowserTab, css }
 import ../rules/reunion { generate }
 import ../testing/lookalikes { lookalikes }
 import ../testing/readings { heading, marked_seats, reply, saved, stars_drawn }
-import ../testing/steps { go_to_seat, offer, open_at_errand, open_with_note, pick_up_note }
+import ../testing/steps {
+  go_to_seat, offer, open_at_errand, open_with_note, pick_up_note, save_progress,
+}
 
 with test_tabs
 
@@ -166,6 +168,20 @@ test "Iris is something closer to Gemma, but has the relation too, so she names 
   expect tab.is_visible("Virgil Abbott, Gemma's first cousin once removed, has the note.")
 }
 
+test "Hattie thanks her for Lily's note, and the ninth errand is still as she left it" {
+  set_time_limit(2m)
+  tab = open_at_errand(1, 1)
+  save_progress(tab, 1, 9, List.filled(9, 3))
+  meals = saved(tab, "meals")
+  tab.click("Carry Lily's note")
+  offer(tab, "note", 92)
+  expect tab.texts(css(".guest-card h2")) == ["Hattie Underhill seat 92"]
+  expect reply(tab) == "“A note from Lily! How did you ever find me?”"
+  tab.click("Back to the errand")
+  expect tab.is_visible("Errand 9") and heading(tab) == "Delivered!"
+  expect tab.is_visible("Next errand") and saved(tab, "meals") == meals
+}
+
 test "pressing the key again after Dinah has taken the note doesn't give her the tea" {
   set_time_limit(2m)
   tab = open_with_note(10, 1, errand: 3)
@@ -220,6 +236,22 @@ test "if the errands start afresh, the note that was in hand waits to be picked 
   tab.reload()
   offer(tab, "bread", 2121)
   expect tab.is_visible("Carry Liam's note")
+}
+
+test "each damaged save is kept under a key of its own, once the game has to write over it" {
+  set_time_limit(2m)
+  tab = open_at_errand(1, 3)
+  tab.store(:local, "notes", "damaged")
+  tab.reload()
+  pick_up_note(tab, 1)
+  expect saved(tab, "notes.unread") == "damaged"
+
+  tab.store(:local, "meals", "broken")
+  tab.reload()
+  expect tab.is_visible("Errand 1 of 8")
+  go_to_seat(tab, 2123)
+  tab.click("Ask the way")
+  expect saved(tab, "meals.unread") == "broken"
 }
 
 test "nobody takes a note for missing just one detail, sharing a name or sitting alongside" {

@@ -93,3 +93,12 @@ test "the four Adas come before the nearest Adams, however the name is typed" {
     expect press_enter(tab) == "Ada Bramble seat 421"
   }
 }
+
+test "the player can find herself, which leads back to her own seat" {
+  set_time_limit(2m)
+  tab = open_at_errand(1, 1)
+  go_to_seat(tab, 2500)
+  expect listed(tab, "jade honey") == ["Jade Honey"] and tab.texts(css(".match small")) == ["you"]
+  expect press_enter(tab) == "You're Jade Honey, and everyone here is family."
+  expect tab.value("Seat along the table") == "2122"
+}
