@@ -1,8 +1,8 @@
 // The errands of the meal. They begin close to home, and go on for as long as the player likes.
 import random { Rng }
+import ./chance { pick }
 import ./clues { Clue, Colors, each_rules_somebody_out, fits_all, has_no_colors }
 import ./family { Id }
-import ./looks { pick }
 import ./reunion { Reunion }
 import ./seating
 

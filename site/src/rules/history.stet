@@ -1,8 +1,9 @@
 // Makes up eight generations of marriages and children. The same seed gives the same family.
 import random { Rng }
+import ./chance { happens, pick }
 import ./family { Family, Id, Parents, Person, Sex, age_of, generation_count }
 import ./kinship { is_born_in, is_one_family }
-import ./looks { happens }
+import ./looks
 import ./names
 
 // How many children each generation has. With those who marry in, that's about 3,000 guests.
@@ -134,7 +135,7 @@ fn History.add_child(edit self, couple: Couple) -> Id {
   }
 
   inherited = looks.inherit(kin.looks, @family.people[couple.spouse].looks, edit @rng)
-  sex = looks.pick(Sex.all, edit @rng)
+  sex = pick(Sex.all, edit @rng)
   @add(sex, kin.generation + 1, copy @family.people[parents.father].surname, parents, inherited)
 }
 

@@ -1,5 +1,6 @@
 // What a face is made of, and how it's passed down.
 import random { Rng }
+import ./chance { happens, pick }
 
 pub table Nose | words: Str {
   button       | "button"
@@ -87,10 +88,6 @@ pub fn newcomer(edit rng: Rng) -> Looks {
 }
 
 fn any_degree(edit rng: Rng) -> Degree { rng.below(101) }
-
-// Links rely on these, so they use only the draws that Stet keeps the same between releases.
-pub fn happens(chance: F64, edit rng: Rng) -> Bool { rng.float() < chance }
-pub fn pick<T: Copy>(choices: [T], edit rng: Rng) -> T { choices[rng.below(choices.size)] }
 
 pub type Outfit = red | orange | yellow | green | blue | purple
 pub type Haircut = short | middling | fancy

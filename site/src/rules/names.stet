@@ -1,7 +1,7 @@
 // First names go in and out of fashion, so the early generations have their own.
 import random { Rng }
+import ./chance { pick }
 import ./family { Sex }
-import ./looks { pick }
 
 const old_female = split("""
   Ada Agnes Alma Amalia Augusta Beatrix Bertha Blanche Cecily Clara Cora Delia Dinah Dora Edith
