@@ -1,4 +1,5 @@
 // Describes a guest, one detail at a time, until the description fits nobody else.
+import random { Rng }
 import ./family { Id, Sex }
 import ./kinship { Tie, is_relationship }
 import ./looks { HairColor, HairTexture, Nose, Outfit }
@@ -21,7 +22,7 @@ pub type Clue =
 // Whether a description may give the color of somebody's clothes or hair.
 pub type Colors = included | left_out
 
-pub fn is_color(clue: Clue) -> Bool { clue is :hair_color(_) | :outfit(_) }
+fn is_color(clue: Clue) -> Bool { clue is :hair_color(_) | :outfit(_) }
 
 // A guest fits a relation even if they also have a closer one, so no reading of an errand finds
 // a second guest.
@@ -84,16 +85,16 @@ pub spec fn has_no_colors(clues: [Clue]) -> Bool {
   }
 }
 
-// Takes each of the `details` in turn that's true of the target and rules somebody out. If they run
-// out too soon, the seat number settles it.
-pub fn describe(reunion: Reunion, target: Id, details: [Clue]) -> List<Clue> {
+// Takes each of the `possible` clues in turn that's true of the target and rules somebody out. If
+// they run out too soon, the seat number settles it.
+pub fn describe(reunion: Reunion, target: Id, possible: [Clue]) -> List<Clue> {
   require target < reunion.size()
   claim every guest in 0..reunion.size() { fits_all(reunion, guest, result) == (guest == target) }
   claim each_rules_somebody_out(reunion, result)
-  claim if has_no_colors(details) { has_no_colors(result) }
+  claim if has_no_colors(possible) { has_no_colors(result) }
 
   var clues = List<Clue>(), others = reunion.family.ids().filter(guest => guest != target)
-  for clue in details {
+  for clue in possible {
     invariant fits_all(reunion, target, clues)
     invariant every guest in 0..reunion.size() {
       if guest != target and fits_all(reunion, guest, clues) { others.has(guest) }
@@ -104,7 +105,7 @@ pub fn describe(reunion: Reunion, target: Id, details: [Clue]) -> List<Clue> {
     }
 
     invariant each_rules_somebody_out(reunion, clues)
-    invariant if has_no_colors(details) { has_no_colors(clues) }
+    invariant if has_no_colors(possible) { has_no_colors(clues) }
 
     remaining = others.filter(guest => fits(reunion, guest, clue))
     if fits(reunion, target, clue) and remaining.size < others.size {
@@ -127,6 +128,28 @@ pub fn suspects(reunion: Reunion, clues: [Clue]) -> List<Id> {
 // Who's left after each of the clues in turn.
 pub fn narrowing(reunion: Reunion, clues: [Clue]) -> List<List<Id>> {
   List.filled_by(clues.size, last => suspects(reunion, clues[..last + 1]))
+}
+
+// All that an errand or a note might say of its guest, in the order that it would. The relation
+// always comes first. A crowded one gets as far as a grandparent, which says where to look.
+pub fn possible_clues(reunion: Reunion, target: Id, colors: Colors, edit rng: Rng) -> List<Clue> {
+  claim if colors == :left_out { has_no_colors(result) }
+
+  var found = appearance(reunion, target)
+  rng.shuffle(edit found)
+  if grandparent(reunion, target) is some(elder) {
+    found.insert(2, :grandparent(reunion.person(elder).full_name()))
+  }
+
+  // This comes last, so that the other details are in the same order either way.
+  if colors == :left_out { found.retain(clue => not is_color(clue)) }
+
+  [Clue.relation(reunion.relations[target][0])] + found + [Clue.name(reunion.person(target).name)]
+}
+
+fn grandparent(reunion: Reunion, guest: Id) -> Id? {
+  line = try reunion.family.lines_from(guest).first_where(line => line.size == 3)
+  line[2]
 }
 
 // What can be told about a guest by looking at them.

@@ -2,10 +2,10 @@ import ./family { Parents, Person }
 import ./sample { named, sample_family }
 
 // Everyone in the sample family looks alike.
-fn said(target: Str, details: [Clue]) -> List<Text> {
+fn said(target: Str, possible: [Clue]) -> List<Text> {
   family = sample_family()
   reunion = Reunion(family, named(family, "Zoe"))
-  describe(reunion, named(family, target), details).map(clue => words(clue))
+  describe(reunion, named(family, target), possible).map(clue => words(clue))
 }
 
 const cousin = Clue.relation("first cousin once removed")

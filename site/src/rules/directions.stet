@@ -2,7 +2,7 @@
 import ./family { Id }
 import ./kinship { Tie, is_tie }
 import ./reunion { Reunion }
-import ./terms { by_sex }
+import ./terms { by_sex, her_or_his }
 
 // `next` is whom to go and see, who may be the target. `call` is the short of it.
 pub data Directions { call: Text, words: Text, next: Id? }
@@ -39,7 +39,7 @@ pub fn directions(reunion: Reunion, guide: Id, target: Id) -> Directions {
   }
 
   they_are = by_sex(sought.sex, "She's", "He's")
-  their = by_sex(reunion.person(helper).sex, "her", "his")
+  their = her_or_his(reunion.person(helper).sex)
   advice = " Ask my {reunion.term(guide, helper)} {reunion.person(helper).name}. "
     + "{they_are} {their} {reunion.term(helper, target)}."
   words = point("You want my {term}, {roughly(seats.abs())}", seats, advice)

@@ -38,7 +38,7 @@ pub fn errand(reunion: Reunion, number: Size, colors: Colors = :included) -> Err
   Errand {
     dish: dish_for(number),
     target,
-    clues: clues.describe(reunion, target, details(reunion, target, colors, edit rng)),
+    clues: clues.describe(reunion, target, clues.possible_clues(reunion, target, colors, edit rng)),
   }
 }
 
@@ -75,26 +75,4 @@ fn nearest_few(reunion: Reunion, guests: [Id]) -> List<Id> {
   var nearest = guests.sorted_by(id => (Int(seat_of[id]) - seat_of[reunion.player]).abs())
   nearest.truncate(2)
   nearest
-}
-
-// The relation always comes first. A crowded errand gets as far as naming a grandparent, which
-// says where along the table to look.
-pub fn details(reunion: Reunion, target: Id, colors: Colors, edit rng: Rng) -> List<Clue> {
-  claim if colors == :left_out { has_no_colors(result) }
-
-  var found = clues.appearance(reunion, target)
-  rng.shuffle(edit found)
-  if grandparent(reunion, target) is some(elder) {
-    found.insert(2, :grandparent(reunion.person(elder).full_name()))
-  }
-
-  // This comes last, so that the other details are in the same order either way.
-  if colors == :left_out { found.retain(clue => not clues.is_color(clue)) }
-
-  [Clue.relation(reunion.relations[target][0])] + found + [Clue.name(reunion.person(target).name)]
-}
-
-fn grandparent(reunion: Reunion, guest: Id) -> Id? {
-  line = try reunion.family.lines_from(guest).first_where(line => line.size == 3)
-  line[2]
 }

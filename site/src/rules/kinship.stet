@@ -198,7 +198,8 @@ fn ties_along(from: Id, up: Line, downs: [Line], to: Id) -> List<Tie> {
 fn meet(up: [Id], down: [Id]) -> Bool { up.last() == down.last() }
 
 // The closest tie has the fewest steps. Among those, blood comes before marriage, and then a full
-// relative before a half one.
+// relative before a half one. Being half adds 1, which is less than a marriage's 2. A tie has two
+// marriages at most, so those and the half add 5 at most, which is less than a step's 8.
 fn remoteness(family: Family, tie: Tie) -> Int {
   tie.steps() * 8 + tie.marriages() * 2 + (if tie.is_half(family) { 1 } else { 0 })
 }

@@ -128,7 +128,7 @@ fn address(outlook: Reunion, tie: Tie, number: Size, colors: Colors) -> Note {
 
   // The errands have the streams above 0.
   var rng = random.stream(outlook.seed, -1 - number)
-  list = clues.describe(outlook, tie.to, errands.details(outlook, tie.to, colors, edit rng))
+  list = clues.describe(outlook, tie.to, clues.possible_clues(outlook, tie.to, colors, edit rng))
   Note {
     writer: tie.from,
     reader: tie.to,

@@ -76,7 +76,7 @@ pub fn looks_in_words(reunion: Reunion, guest: Id) -> Text {
   heirloom = if generations == 0 {
     ""
   } else {
-    ", from {terms.by_sex(person.sex, "her", "his")} {blood_term(generations, 0, false, origin.sex)} {origin.name}"
+    ", from {her_or_his(person.sex)} {blood_term(generations, 0, false, origin.sex)} {origin.name}"
   }
 
   "In {person.style.outfit.name}{glasses}. Has {person.looks.hair_texture.name} {person.hair_color().name} hair "
@@ -108,8 +108,8 @@ fn near_miss(detail: clues.Clue) -> Text {
   "Close, but that's for someone who {clues.words(detail)}."
 }
 
-// Spells out the way along a tie, as in "From Cole: to his wife, up 2 generations."
-pub fn route(reunion: Reunion, tie: Tie) -> Text {
+// A note's hint gives the way along its tie, as in "From Cole: to his wife, up 2 generations."
+pub fn spelled_out(reunion: Reunion, tie: Tie) -> Text {
   start = reunion.person(tie.from)
   var parts = List<Text>()
   if tie.up[0] != tie.from {

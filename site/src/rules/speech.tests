@@ -108,7 +108,7 @@ test "in a whole family, a guest says truly what the shared ancestor is to each 
 
 fn way(from: Str, to: Str) -> Text {
   party = seen_by("Nell")
-  route(party, party.tie(named(party.family, from), named(party.family, to)))
+  spelled_out(party, party.tie(named(party.family, from), named(party.family, to)))
 }
 
 test way {
@@ -120,7 +120,7 @@ test way {
   "Wren", "Ada" => "From Wren: up 2 generations, to a former wife."
 }
 
-// Everyone whom one part of a route leads to, going by its words and the records alone.
+// Everyone whom one part of a hint leads to, going by its words and the records alone.
 fn follow(family: Family, starts: [Id], part: Str) -> List<Id> {
   words = part.split(' ').list()
   if words[0] == "to" {
@@ -143,13 +143,14 @@ fn follow(family: Family, starts: [Id], part: Str) -> List<Id> {
   reached
 }
 
-test "following a note's route through the records leads to its reader" {
+test "following a note's spelled-out hint through the records leads to its reader" {
   set_time_limit(2m)
   party = generate(each(1, 22, 74))
   for number in 0..24 {
     note = notes.note(party, number) else panic("there's no note")
-    said =
-      route(party, note.tie).replace("From {party.person(note.writer).name}: ", "").replace(".", "")
+    said = spelled_out(party, note.tie)
+      .replace("From {party.person(note.writer).name}: ", "")
+      .replace(".", "")
     var reached: List<Id> = [note.writer]
     for part in said.split_text(", ") { reached = follow(party.family, reached, part) }
     expect reached.has(note.reader)

@@ -197,7 +197,7 @@ view Leads(note: Note) {
   if note.clues.size > 1 { <Details list={note.clues} fitting={note.fitting}/> }
   if post.trip.is_spelled_out {
     <p id="spelled-out" class="spelled-out" tabindex="-1">
-      {speech.route(party.reunion, note.tie)}
+      {speech.spelled_out(party.reunion, note.tie)}
     </p>
   }
 }

@@ -339,7 +339,7 @@ test "Leah's note shows whole on a small laptop once it's spelled out, and a pho
 }
 
 // These have the longest headings and details of the first 24 notes in families 0 to 317.
-test "the wordiest notes of up to six details show whole on any laptop, and their routes too" {
+test "the wordiest notes of up to six details show whole on any laptop, and spelled out too" {
   set_time_limit(3m)
   (family, number) = each((96, 9), (192, 19), (227, 21), (237, 14), (246, 24), (311, 18))
   tab = open_with_note(family, number)

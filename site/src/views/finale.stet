@@ -20,7 +20,7 @@ pub view FinalToast() {
       "{party.reunion.size().with_commas()} glasses are raised. You earned {@total} of {3 * Dish.all.size} stars."
     </p>
     <ol>
-      for number, stars in @earned key number { <Course number={number} stars={stars}/> }
+      for number, stars in @earned key number { <ServedDish number={number} stars={stars}/> }
     </ol>
     <footer>
       <button
@@ -36,7 +36,7 @@ pub view FinalToast() {
   </dialog.Dialog>
 }
 
-view Course(number: Size, stars: Int) {
+view ServedDish(number: Size, stars: Int) {
   live errand = errands.errand(party.reunion, number)
   live guest = party.reunion.person(@errand.target)
 

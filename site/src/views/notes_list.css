@@ -3,4 +3,4 @@
 header { display: flex; align-items: center; justify-content: space-between; gap: 12px }
 h2 { margin: 0; color: var(--wine); font: 700 1.6rem var(--font-heading) }
 p { margin: 4px 0 12px; color: var(--faded-ink) }
-.course { display: inline-flex; align-items: center; gap: 8px; vertical-align: middle; --dish-size: 30px }
+.dish-name { display: inline-flex; align-items: center; gap: 8px; vertical-align: middle; --dish-size: 30px }

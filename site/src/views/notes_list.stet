@@ -12,20 +12,21 @@ import ./dishes { DishIcon }
 import ./errand_card { NoteStars, Stars }
 
 // The cells work out the rest, so a long meal costs no more than the page that's showing.
-data Course { number: Size, stars: Int }
-Course is fields.Fields
+data Delivery { number: Size, stars: Int }
+Delivery is fields.Fields
 
 pub view NotesList() {
   live dishes = meal.progress.earned
   live earned = post.satchel.earned(@dishes.size)
-  live courses = List.filled_by(@dishes.size, number => Course { number, stars: @dishes[number] })
+  live deliveries =
+    List.filled_by(@dishes.size, number => Delivery { number, stars: @dishes[number] })
   live columns = [
     data_table.column("dish", "Dish", sortable: false, has_data: false),
     data_table.column("guest", "Guest", sortable: false, has_data: false),
     data_table.column("stars", "Stars", sortable: false),
     data_table.column("note", "Note", sortable: false, has_data: false),
   ]
-  live table = data_table.table(@courses, course => "{course.number}", @columns)
+  live table = data_table.table(@deliveries, delivery => "{delivery.number}", @columns)
 
   <dialog.Dialog class="notes-list" aria-label="Your notes" on.close={lookup.close()}>
     <header><h2>"Your notes"</h2><button on.click={lookup.close()}>"Close"</button></header>
@@ -39,26 +40,26 @@ pub view NotesList() {
         "{@earned.sum().with_noun("star", "stars")}."
       </p>
       <data_table.Table table={@table} label="Dishes and their notes">
-        view cell(course, field) { <Cell course={course} field={field}/> }
+        view cell(delivery, field) { <Cell delivery={delivery} field={field}/> }
       </data_table.Table>
       if @table.page_count > 1 { <data_table.Footer table={@table}/> }
     }
   </dialog.Dialog>
 }
 
-view Cell(course: Course, field: Str) {
-  live dish = errands.dish_for(course.number)
+view Cell(delivery: Delivery, field: Str) {
+  live dish = errands.dish_for(delivery.number)
 
   match field {
-    "dish" => <span class="course">
-      <DishIcon dish={@dish}/>"{course.number + 1}. {@dish.name}"
+    "dish" => <span class="dish-name">
+      <DishIcon dish={@dish}/>"{delivery.number + 1}. {@dish.name}"
     </span>
     "guest" => {
-      guest = errands.errand(party.reunion, course.number).target
+      guest = errands.errand(party.reunion, delivery.number).target
       "{party.reunion.person(guest).full_name()}"
     }
-    "stars" => <Stars count={course.stars}/>
-    else => <NoteStatus number={course.number}/>
+    "stars" => <Stars count={delivery.stars}/>
+    else => <NoteStatus number={delivery.number}/>
   }
 }
 
