@@ -144,7 +144,7 @@ pub fn possible_clues(reunion: Reunion, target: Id, colors: Colors, edit rng: Rn
   // This comes last, so that the other details are in the same order either way.
   if colors == :left_out { found.retain(clue => not is_color(clue)) }
 
-  [Clue.relation(reunion.relations[target][0])] + found + [Clue.name(reunion.person(target).name)]
+  [Clue.relation(reunion.relation(target))] + found + [Clue.name(reunion.person(target).name)]
 }
 
 fn grandparent(reunion: Reunion, guest: Id) -> Id? {

@@ -51,9 +51,11 @@ pub proof fn colors_change_no_target(reunion: Reunion, number: Size) {
 }
 
 fn choose_target(reunion: Reunion, number: Size, edit rng: Rng) -> Id {
+  claim result < reunion.size() and result != reunion.player
+
   guests = reunion.family.ids().filter(id => id != reunion.player)
   if Dish.all.get(number) is some(dish) {
-    var wanted = guests.filter(id => reunion.relations[id][0] == dish.relation)
+    var wanted = guests.filter(id => reunion.relation(id) == dish.relation)
     if number == 0 { wanted = nearest_few(reunion, wanted) }
     if not wanted.is_empty() { return pick(wanted, edit rng) }
   }
@@ -61,11 +63,11 @@ fn choose_target(reunion: Reunion, number: Size, edit rng: Rng) -> Id {
   // Most guests are distant cousins, so it's the relation that's drawn first.
   var relations = List<Text>()
   for id in guests {
-    if not relations.has(reunion.relations[id][0]) { relations.push(reunion.relations[id][0]) }
+    if not relations.has(reunion.relation(id)) { relations.push(reunion.relation(id)) }
   }
 
   relation = pick(relations, edit rng)
-  pick(guests.filter(id => reunion.relations[id][0] == relation), edit rng)
+  pick(guests.filter(id => reunion.relation(id) == relation), edit rng)
 }
 
 // The first errand shouldn't be a long walk. It's measured in the usual seating, so that moving the

@@ -247,6 +247,55 @@ spec fn has_repeats(ids: [Id]) -> Bool {
   }
 }
 
+// Every kind of detour can be cut short, so the closest tie never takes one.
+proof fn a_detour_has_a_shortcut(family: Family, tie: Tie) {
+  require is_tie(family, tie.from, tie.to, tie) and tie.takes_detour(family)
+  claim any shorter: Tie { is_shortcut(family, tie, shorter) }
+
+  // If somebody comes up twice, leave out all that's in between. Either end may come up in either
+  // line, or the lines may meet too early.
+  Tie { from, up, down, to } = tie
+  if from == to {
+    prove is_shortcut(family, tie, Tie { from, up: [from], down: [to], to })
+  } else if up[1..].find(from) is some(at) {
+    prove is_shortcut(family, tie, Tie { from, up: up[at + 1..], down, to })
+  } else if down[1..].find(to) is some(at) {
+    prove is_shortcut(family, tie, Tie { from, up, down: down[at + 1..], to })
+  } else if up[0] != from and down.find(from) is some(at) {
+    prove is_shortcut(family, tie, Tie { from, up: [from], down: down[..at + 1], to })
+  } else if down[0] != to and up.find(to) is some(at) {
+    prove is_shortcut(family, tie, Tie { from, up: up[..at + 1], down: [to], to })
+  } else if up[..up.size - 1].find_where(id => down.has(id)) is some(i)
+      and down.find(up[i]) is some(j) {
+    prove is_shortcut(family, tie, Tie { from, up: up[..i + 1], down: down[..j + 1], to })
+  } else {
+    // Nobody comes up twice, so the tie goes round by a marriage to somebody's own parent.
+    prove every j in 0..up.size {
+      every i in 0..j { up[j] < up[i] }
+    }
+
+    prove every j in 0..down.size {
+      every i in 0..j { down[j] < down[i] }
+    }
+
+    prove not has_repeats(tie.path())
+    if down.size == 1 {
+      prove is_shortcut(family, tie, Tie { from, up: up[..up.size - 1] + [to], down: [to], to })
+    } else {
+      prove is_shortcut(family, tie, Tie {
+        from,
+        up: [from],
+        down: down[..down.size - 1] + [from],
+        to,
+      })
+    }
+  }
+}
+
+spec fn is_shortcut(family: Family, tie: Tie, shorter: Tie) -> Bool {
+  is_tie(family, tie.from, tie.to, shorter) and shorter.steps() < tie.steps()
+}
+
 // Full relatives have a tie through each of a couple, and those two are one relationship. So
 // are a marriage's two ties, which meet at one spouse or at the other.
 pub fn Tie.is_same_relationship(self, other: Tie) -> Bool {
@@ -268,6 +317,7 @@ pub spec fn is_relationship(family: Family, from: Id, to: Id, tie: Tie) -> Bool 
 // Returns each separate relationship between two people, with the closest first.
 pub fn relationships(family: Family, from: Id, to: Id) -> List<Tie> {
   require from < family.size() and to < family.size()
+  claim result.first() == closest(family, from, to)
   claim every tie in result { is_relationship(family, from, to, tie) }
   claim every tie: Tie {
     if is_relationship(family, from, to, tie) {
@@ -283,8 +333,18 @@ pub fn relationships(family: Family, from: Id, to: Id) -> List<Tie> {
   }
 
   sorted = ties(family, from, to).sorted_by(tie => remoteness(family, tie))
+
+  // The first is the closest, and the loop keeps it, since a detour could have been cut short.
+  prove sorted.first() == closest(family, from, to)
+  prove if sorted.first() is some(best) { not best.takes_detour(family) } by {
+    if sorted.first() is some(best) and best.takes_detour(family) {
+      a_detour_has_a_shortcut(family, best)
+    }
+  }
+
   var found = List<Tie>()
   for at, tie in sorted {
+    invariant found.first() == sorted[..at].first()
     invariant every done in sorted[..at] {
       done.takes_detour(family) or any listed in found { listed.is_same_relationship(done) }
     }

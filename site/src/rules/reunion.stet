@@ -18,6 +18,7 @@ pub type Reunion {
   claim every guest, words in @relations {
     names_every_relationship(@family, @player, guest, words)
   }
+  claim every guest, words in @relations { begins_with_closest(@family, @player, guest, words) }
 
 // The words name each relationship that the guest has to the player, and nothing else.
 pub spec fn names_every_relationship(family: Family, player: Id, guest: Id, words: [Text]) -> Bool {
@@ -29,6 +30,12 @@ pub spec fn names_every_relationship(family: Family, player: Id, guest: Id, word
         is_relationship(family, player, guest, tie) and terms.term(family, tie) == word
       }
     }
+}
+
+spec fn begins_with_closest(family: Family, player: Id, guest: Id, words: [Text]) -> Bool {
+  if player < family.size() and kinship.closest(family, player, guest) returns some(tie) {
+    words.first() == terms.term(family, tie)
+  }
 }
 
 pub fn generate(seed: Int) -> Reunion {
@@ -61,6 +68,7 @@ pub fn Reunion.seen_by(self, guest: Id) -> Reunion {
 
 fn relations_to(family: Family, player: Id, guest: Id) -> List<Text> {
   claim names_every_relationship(family, player, guest, result)
+  claim begins_with_closest(family, player, guest, result)
 
   found = kinship.relationships(family, player, guest)
   words = found.map(tie => terms.term(family, tie))
@@ -121,5 +129,12 @@ pub fn Reunion.tie(self, from: Id, to: Id) -> Tie {
     else panic("every guest descends from the founders, or married someone who does")
 }
 
-// What `to` is to `from`, by their closest tie.
+// What `to` is to `from`, by their closest tie. From the player, use `relation`.
 pub fn Reunion.term(self, from: Id, to: Id) -> Text { terms.term(@family, @tie(from, to)) }
+
+// What a guest is to the player, by their closest tie. This is only looked up, so it's quick.
+pub fn Reunion.relation(self, guest: Id) -> Str {
+  claim if @tie(@player, guest) returns closest { result == terms.term(@family, closest) }
+
+  @relations[guest][0]
+}

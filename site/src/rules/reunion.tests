@@ -52,7 +52,7 @@ test "in a whole family, every tie is as short as the model's, and has a name" {
 test "the player's first relation to each guest is the closest, and many guests have more" {
   reunion = generate(each(1, 2, 3))
   for id in 0..reunion.size() {
-    expect reunion.relations[id][0] == reunion.term(reunion.player, id)
+    expect reunion.relation(id) == reunion.term(reunion.player, id)
   }
 
   expect reunion.relations.count(relations => relations.size > 1) > 100

@@ -26,7 +26,7 @@ pub fn greeting(reunion: Reunion, guest: Id) -> Text {
     else => openings[..]
   }
 
-  "{choices[guest % choices.size]} I'm your {reunion.term(reunion.player, guest)}."
+  "{choices[guest % choices.size]} I'm your {reunion.relation(guest)}."
 }
 
 // Says who the shared ancestor is to each of them. The tie starts at the player, who is single.
@@ -88,7 +88,7 @@ pub fn refusal(reunion: Reunion, guest: Id, errand: Errand) -> Text {
   missed = errand.clues.first_where(clue => not clues.fits(reunion, guest, clue))
     else panic("only the target fits every clue")
   match missed {
-    :relation(term) => "I'm your {reunion.term(reunion.player, guest)}, and that's for your {term}."
+    :relation(term) => "I'm your {reunion.relation(guest)}, and that's for your {term}."
     else => near_miss(missed)
   }
 }

@@ -89,7 +89,7 @@ view Delivered() {
   <div>
     <h2>"Delivered!"</h2>
     <p>
-      "{party.reunion.person(@target).full_name()}, your {party.reunion.relations[@target][0]}, "
+      "{party.reunion.person(@target).full_name()}, your {party.reunion.relation(@target)}, "
       "has the {meal.errand.dish.name}."
     </p>
   </div>

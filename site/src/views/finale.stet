@@ -43,7 +43,7 @@ view ServedDish(number: Size, stars: Int) {
   <li>
     <div class="picture"><Avatar person={@guest}/><DishIcon dish={@errand.dish}/></div>
     <b>{@guest.full_name()}</b>
-    <small>{party.reunion.term(party.reunion.player, @errand.target)}</small>
+    <small>{party.reunion.relation(@errand.target)}</small>
     <Stars count={stars}/>
   </li>
 }

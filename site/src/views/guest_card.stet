@@ -46,7 +46,7 @@ view Guest(tie: Tie) {
           " seat {(party.reunion.seat(@id) + 1).with_commas()}"
         </small>
       </h2>
-      <p class="relation">"Your {party.reunion.term(party.reunion.player, @id)}"</p>
+      <p class="relation">"Your {party.reunion.relation(@id)}"</p>
       if @others is some(others) {
         <p class="also">{others}</p>
       }

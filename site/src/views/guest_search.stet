@@ -45,11 +45,7 @@ view Match(guest: Id) {
     <div>
       <b>{@person.full_name()}</b>
       <small>
-        if guest == party.reunion.player {
-          "you"
-        } else {
-          "your {party.reunion.term(party.reunion.player, guest)}"
-        }
+        if guest == party.reunion.player { "you" } else { "your {party.reunion.relation(guest)}" }
       </small>
     </div>
   </div>

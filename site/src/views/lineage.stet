@@ -55,7 +55,7 @@ view Relative(id: Id) {
   live about = if @is_player {
     "Back to your seat"
   } else {
-    "{@person.full_name()}, your {party.reunion.term(party.reunion.player, id)}"
+    "{@person.full_name()}, your {party.reunion.relation(id)}"
   }
 
   <button

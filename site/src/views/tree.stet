@@ -154,11 +154,7 @@ view Face(id: Id) {
     class.player={@is_player}
     class.on-route={route.path.has(id)}
     class.chosen={talk.guest == id}
-    data-tip={
-      if not @is_player {
-        "{@person.full_name()}, your {party.reunion.relations[id][0]}"
-      }
-    }
+    data-tip={if not @is_player { "{@person.full_name()}, your {party.reunion.relation(id)}" }}
   >
     <g transform="scale({@face_size / 100.0})">
       if hand.marked.has(id) { <circle class="glow" r="66"/> }

@@ -141,7 +141,7 @@ test "Will's face hides none of the eight marks for Leah's note" {
 fn face_of(party: Reunion, seat_number: Int) -> Text {
   id = party.seating.guest_at[seat_number - 1]
   if id == party.player { return ".relative.player" }
-  ".relative[data-tip=\"{party.person(id).full_name()}, your {party.relations[id][0]}\"]"
+  ".relative[data-tip=\"{party.person(id).full_name()}, your {party.relation(id)}\"]"
 }
 
 // A guest who has no face on the tree needs a clear dot. One who has a face needs a glow, and no
