@@ -26,6 +26,7 @@ pub data Errand { dish: Dish, target: Id, clues: List<Clue> }
 pub fn errand(reunion: Reunion, number: Size, colors: Colors = :included) -> Errand {
   // The player can't hand a dish to herself, so such an errand could never be finished.
   claim result.target < reunion.size() and result.target != reunion.player
+  claim result.target == target_of(reunion, number)
   claim each_rules_somebody_out(reunion, result.clues)
   claim every guest in 0..reunion.size() {
     fits_all(reunion, guest, result.clues) == (guest == result.target)
@@ -33,7 +34,7 @@ pub fn errand(reunion: Reunion, number: Size, colors: Colors = :included) -> Err
 
   claim if colors == :left_out { has_no_colors(result.clues) }
 
-  var rng = random.stream(reunion.seed, number + 1)
+  var rng = draws_for(reunion, number)
   target = choose_target(reunion, number, edit rng)
   Errand {
     dish: dish_for(number),
@@ -41,6 +42,14 @@ pub fn errand(reunion: Reunion, number: Size, colors: Colors = :included) -> Err
     clues: clues.describe(reunion, target, clues.possible_clues(reunion, target, colors, edit rng)),
   }
 }
+
+// Whom an errand is for, without the work of describing them.
+pub fn target_of(reunion: Reunion, number: Size) -> Id {
+  var rng = draws_for(reunion, number)
+  choose_target(reunion, number, edit rng)
+}
+
+fn draws_for(reunion: Reunion, number: Size) -> Rng { random.stream(reunion.seed, number + 1) }
 
 pub proof fn colors_change_no_target(reunion: Reunion, number: Size) {
   claim if errand(reunion, number, :included) returns usual {

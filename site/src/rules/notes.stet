@@ -38,7 +38,7 @@ pub fn note(reunion: Reunion, number: Size, colors: Colors = :included) -> Note?
 
   claim if result is some(found) and colors == :left_out { has_no_colors(found.clues) }
 
-  writer = errands.errand(reunion, number).target
+  writer = errands.target_of(reunion, number)
   tie = try tie_to_reader(reunion, writer, steps_for(number))
 
   // The writer is no steps from themselves, and so can't be the reader.
@@ -62,7 +62,7 @@ pub proof fn colors_change_no_reader(reunion: Reunion, number: Size) {
 
 // This is far quicker than writing the note.
 pub fn has_note(reunion: Reunion, number: Size) -> Bool {
-  writer = errands.errand(reunion, number).target
+  writer = errands.target_of(reunion, number)
   reunion.family.ids()
     .any(guest => tie_of_length(reunion, writer, guest, steps_for(number)) is not none)
 }

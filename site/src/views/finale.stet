@@ -37,13 +37,13 @@ pub view FinalToast() {
 }
 
 view ServedDish(number: Size, stars: Int) {
-  live errand = errands.errand(party.reunion, number)
-  live guest = party.reunion.person(@errand.target)
+  live target = errands.target_of(party.reunion, number)
+  live guest = party.reunion.person(@target)
 
   <li>
-    <div class="picture"><Avatar person={@guest}/><DishIcon dish={@errand.dish}/></div>
+    <div class="picture"><Avatar person={@guest}/><DishIcon dish={errands.dish_for(number)}/></div>
     <b>{@guest.full_name()}</b>
-    <small>{party.reunion.relation(@errand.target)}</small>
+    <small>{party.reunion.relation(@target)}</small>
     <Stars count={stars}/>
   </li>
 }

@@ -55,7 +55,7 @@ view Cell(delivery: Delivery, field: Str) {
       <DishIcon dish={@dish}/>"{delivery.number + 1}. {@dish.name}"
     </span>
     "guest" => {
-      guest = errands.errand(party.reunion, delivery.number).target
+      guest = errands.target_of(party.reunion, delivery.number)
       "{party.reunion.person(guest).full_name()}"
     }
     "stars" => <Stars count={delivery.stars}/>
