@@ -19,6 +19,23 @@ pub type Clue =
   | name(Text)
   | seat(Seat)
 
+// How an errand or a note says whom it's for.
+pub data Description {
+  // The first is the relation, and the rest are its details.
+  clues: List<Clue>,
+  // For each clue, the guests who fit it and all those before it.
+  fitting: List<List<Id>>,
+}
+
+// Everyone who has the relation. The player can have them marked.
+pub fn Description.candidates(self) -> [Id] { @fitting[0] }
+
+pub fn Description.first_missed_by(self, guest: Id) -> Clue {
+  missed = @fitting.find_where(left => not left.has(guest))
+    else panic("only the right guest fits every clue")
+  @clues[missed]
+}
+
 // Whether a description may give the color of somebody's clothes or hair.
 pub type Colors = included | left_out
 
@@ -58,17 +75,42 @@ fn has_parent_named(reunion: Reunion, child: Id, name: Str) -> Bool {
     or reunion.person(parents.father).full_name() == name
 }
 
-pub spec fn fits_all(reunion: Reunion, guest: Id, clues: [Clue]) -> Bool {
+spec fn fits_all(reunion: Reunion, guest: Id, clues: [Clue]) -> Bool {
   every clue in clues { fits(reunion, guest, clue) }
 }
 
 // No detail is idle, and so none is added once there's just one guest left.
-pub spec fn each_rules_somebody_out(reunion: Reunion, clues: [Clue]) -> Bool {
+spec fn each_rules_somebody_out(reunion: Reunion, clues: [Clue]) -> Bool {
   every i in 0..clues.size {
     any guest in 0..reunion.size() {
       fits_all(reunion, guest, clues[..i]) and not fits(reunion, guest, clues[i])
     }
   }
+}
+
+proof fn one_more_is_not_idle(reunion: Reunion, clues: [Clue], clue: Clue) {
+  require each_rules_somebody_out(reunion, clues)
+  require any guest in 0..reunion.size() {
+    fits_all(reunion, guest, clues) and not fits(reunion, guest, clue)
+  }
+
+  claim each_rules_somebody_out(reunion, clues + [clue])
+}
+
+spec fn lists_who_fits(reunion: Reunion, clues: [Clue], fitting: [List<Id>]) -> Bool {
+  fitting.size == clues.size and every i in 0..clues.size {
+    every guest in 0..reunion.size() {
+      fitting[i].has(guest) == fits_all(reunion, guest, clues[..i + 1])
+    }
+  }
+}
+
+pub spec fn describes_just(reunion: Reunion, target: Id, description: Description) -> Bool {
+  each_rules_somebody_out(reunion, description.clues)
+    and lists_who_fits(reunion, description.clues, description.fitting)
+    and every guest in 0..reunion.size() {
+      fits_all(reunion, guest, description.clues) == (guest == target)
+    }
 }
 
 // This lists what may be said, so a new kind of detail counts as a color until it's added here.
@@ -85,9 +127,19 @@ pub spec fn has_no_colors(clues: [Clue]) -> Bool {
   }
 }
 
+// The relation counts from the reunion's player.
+pub fn describe(reunion: Reunion, target: Id, colors: Colors, edit rng: Rng) -> Description {
+  require target < reunion.size()
+  claim describes_just(reunion, target, result)
+  claim if colors == :left_out { has_no_colors(result.clues) }
+
+  clues = choose_clues(reunion, target, possible_clues(reunion, target, colors, edit rng))
+  Description { clues, fitting: narrowing(reunion, clues) }
+}
+
 // Takes each of the `possible` clues in turn that's true of the target and rules somebody out. If
 // they run out too soon, the seat number settles it.
-pub fn describe(reunion: Reunion, target: Id, possible: [Clue]) -> List<Clue> {
+fn choose_clues(reunion: Reunion, target: Id, possible: [Clue]) -> List<Clue> {
   require target < reunion.size()
   claim every guest in 0..reunion.size() { fits_all(reunion, guest, result) == (guest == target) }
   claim each_rules_somebody_out(reunion, result)
@@ -109,30 +161,43 @@ pub fn describe(reunion: Reunion, target: Id, possible: [Clue]) -> List<Clue> {
 
     remaining = others.filter(guest => fits(reunion, guest, clue))
     if fits(reunion, target, clue) and remaining.size < others.size {
+      proof one_more_is_not_idle(reunion, clues, clue)
       clues.push(clue)
       others = remaining
     }
   }
 
-  if not others.is_empty() { clues.push(:seat(reunion.seat(target))) }
+  if not others.is_empty() {
+    seat = Clue.seat(reunion.seat(target))
+    prove not fits(reunion, others[0], seat)
+    proof one_more_is_not_idle(reunion, clues, seat)
+    clues.push(seat)
+  }
+
   clues
 }
 
-// Everyone who fits all of the clues.
-pub fn suspects(reunion: Reunion, clues: [Clue]) -> List<Id> {
-  claim every guest in 0..reunion.size() { result.has(guest) == fits_all(reunion, guest, clues) }
-
-  reunion.family.ids().filter(guest => clues.all(clue => fits(reunion, guest, clue)))
-}
-
 // Who's left after each of the clues in turn.
-pub fn narrowing(reunion: Reunion, clues: [Clue]) -> List<List<Id>> {
-  List.filled_by(clues.size, last => suspects(reunion, clues[..last + 1]))
+fn narrowing(reunion: Reunion, clues: [Clue]) -> List<List<Id>> {
+  claim lists_who_fits(reunion, clues, result)
+
+  var fitting = List<List<Id>>(), left = reunion.family.ids()
+  for at, clue in clues {
+    invariant lists_who_fits(reunion, clues[..at], fitting)
+    invariant every guest in 0..reunion.size() {
+      left.has(guest) == fits_all(reunion, guest, clues[..at])
+    }
+
+    left = left.filter(guest => fits(reunion, guest, clue))
+    fitting.push(left)
+  }
+
+  fitting
 }
 
 // All that an errand or a note might say of its guest, in the order that it would. The relation
 // always comes first. A crowded one gets as far as a grandparent, which says where to look.
-pub fn possible_clues(reunion: Reunion, target: Id, colors: Colors, edit rng: Rng) -> List<Clue> {
+fn possible_clues(reunion: Reunion, target: Id, colors: Colors, edit rng: Rng) -> List<Clue> {
   claim if colors == :left_out { has_no_colors(result) }
 
   var found = appearance(reunion, target)

@@ -1,11 +1,12 @@
 import ./family { Parents, Person }
 import ./sample { named, sample_family }
+import ./suspects { suspects }
 
 // Everyone in the sample family looks alike.
 fn said(target: Str, possible: [Clue]) -> List<Text> {
   family = sample_family()
   reunion = Reunion(family, named(family, "Zoe"))
-  describe(reunion, named(family, target), possible).map(clue => words(clue))
+  choose_clues(reunion, named(family, target), possible).map(clue => words(clue))
 }
 
 const cousin = Clue.relation("first cousin once removed")
@@ -49,6 +50,6 @@ test "a grandparent's name doesn't settle it if a namesake has grandchildren too
   })
 
   ivy = Clue.grandparent(family.people[other_ivy].full_name())
-  expect describe(Reunion(family, 0), named(family, "Eve"), [ivy, :name("Eve")])
+  expect choose_clues(Reunion(family, 0), named(family, "Eve"), [ivy, :name("Eve")])
     == [ivy, :name("Eve")]
 }

@@ -1,5 +1,5 @@
 // Errands and notes with their colors left out. These go by the words, as the player does.
-import ./clues { Clue }
+import ./clues { Description }
 import ./errands { errand }
 import ./notes { note }
 import ./reunion { generate }
@@ -13,10 +13,13 @@ fn names_a_color(said: Str) -> Bool {
   said.replace(".", "").words().any(word => color_words.has(word))
 }
 
-fn in_words(list: [Clue]) -> List<Text> { list.map(clue => clues.words(clue)) }
+fn in_words(description: Description) -> List<Text> {
+  description.clues.map(clue => clues.words(clue))
+}
 
 // Returns whether leaving out the colors made a difference.
-fn expect_same_but_for_colors(usual: [Text], plain: [Text]) -> Bool {
+fn expect_same_but_for_colors(included: Description, left_out: Description) -> Bool {
+  (usual, plain) = (in_words(included), in_words(left_out))
   expect not plain.any(said => names_a_color(said))
   expect plain.filter(said => usual.has(said)) == usual.filter(said => plain.has(said))
 
@@ -37,7 +40,7 @@ test "without colors, an errand is for the same guest, and its other details kee
   for number in 0..60 {
     (usual, plain) = (errand(party, number), errand(party, number, :left_out))
     expect plain.target == usual.target and plain.dish == usual.dish
-    if expect_same_but_for_colors(in_words(usual.clues), in_words(plain.clues)) { changed += 1 }
+    if expect_same_but_for_colors(usual.description, plain.description) { changed += 1 }
   }
 
   expect 0 < changed < 60
@@ -51,12 +54,12 @@ test "without colors, a note is for the same guest, and its other details keep t
     usual = note(party, number) else panic("there's no note")
     plain = note(party, number, :left_out) else panic("there's no note")
     expect (plain.writer, plain.reader, plain.tie) == (usual.writer, usual.reader, usual.tie)
-    if expect_same_but_for_colors(in_words(usual.clues), in_words(plain.clues)) { changed += 1 }
+    if expect_same_but_for_colors(usual.description, plain.description) { changed += 1 }
 
-    var left = copy usual.fitting[0]
-    for i, clue in plain.clues {
+    var left = copy usual.description.candidates()
+    for i, clue in plain.description.clues {
       if i > 0 { left.retain(id => clues.fits(party, id, clue)) }
-      expect plain.fitting[i] == left
+      expect plain.description.fitting[i] == left
     }
 
     expect left == [plain.reader]
@@ -71,12 +74,12 @@ test "wrong guests name colors only while those are included" {
   var of_dishes = List<Text>(), of_notes = List<Text>()
   for number in 0..8 {
     job = errand(party, number, colors)
-    for guest in clues.suspects(party, job.clues[..1]) {
+    for guest in job.description.candidates() {
       if guest != job.target { of_dishes.push(speech.refusal(party, guest, job)) }
     }
 
     letter = note(party, number, colors) else panic("there's no note")
-    for guest in letter.fitting[0] {
+    for guest in letter.description.candidates() {
       if guest != letter.reader { of_notes.push(speech.note_refusal(party, guest, letter)) }
     }
   }

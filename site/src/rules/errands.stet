@@ -1,7 +1,7 @@
 // The errands of the meal. They begin close to home, and go on for as long as the player likes.
 import random { Rng }
 import ./chance { pick }
-import ./clues { Clue, Colors, each_rules_somebody_out, fits_all, has_no_colors }
+import ./clues { Colors, Description, describes_just, has_no_colors }
 import ./family { Id }
 import ./reunion { Reunion }
 import ./seating
@@ -20,26 +20,22 @@ pub table Dish | relation: Str {
 
 pub fn dish_for(number: Size) -> Dish { Dish.all[number % Dish.all.size] }
 
-pub data Errand { dish: Dish, target: Id, clues: List<Clue> }
+pub data Errand { dish: Dish, target: Id, description: Description }
 
 // Errands are numbered from 0, and a reunion always has the same ones.
 pub fn errand(reunion: Reunion, number: Size, colors: Colors = :included) -> Errand {
   // The player can't hand a dish to herself, so such an errand could never be finished.
   claim result.target < reunion.size() and result.target != reunion.player
   claim result.target == target_of(reunion, number)
-  claim each_rules_somebody_out(reunion, result.clues)
-  claim every guest in 0..reunion.size() {
-    fits_all(reunion, guest, result.clues) == (guest == result.target)
-  }
-
-  claim if colors == :left_out { has_no_colors(result.clues) }
+  claim describes_just(reunion, result.target, result.description)
+  claim if colors == :left_out { has_no_colors(result.description.clues) }
 
   var rng = draws_for(reunion, number)
   target = choose_target(reunion, number, edit rng)
   Errand {
     dish: dish_for(number),
     target,
-    clues: clues.describe(reunion, target, clues.possible_clues(reunion, target, colors, edit rng)),
+    description: clues.describe(reunion, target, colors, edit rng),
   }
 }
 

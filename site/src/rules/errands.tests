@@ -2,6 +2,7 @@ import ./family { Person }
 import ./relatives { Relation, relatives_of }
 import ./reunion { generate }
 import ./speech
+import ./suspects { suspects }
 
 test "an errand begins with the closest relation, and each detail narrows it, down to one guest" {
   party = generate(each(1..=4))
@@ -9,11 +10,10 @@ test "an errand begins with the closest relation, and each detail narrows it, do
   for number in 0..30 {
     job = errand(party, number, colors)
     expect job.target != party.player
-    expect job.clues[0] == :relation(party.term(party.player, job.target))
-    expect clues.suspects(party, job.clues) == [job.target]
+    expect job.description.clues[0] == :relation(party.term(party.player, job.target))
+    expect suspects(party, job.description.clues) == [job.target]
 
-    counts =
-      List.filled_by(job.clues.size, last => clues.suspects(party, job.clues[..last + 1]).size)
+    counts = job.description.fitting.map(left => left.size)
     for i in 1..counts.size { expect counts[i] < counts[i - 1] }
   }
 }
@@ -21,7 +21,8 @@ test "an errand begins with the closest relation, and each detail narrows it, do
 test "the gravy goes to a second cousin once removed" {
   party = generate(each(1..=4))
   gravy = errand(party, 1)
-  expect gravy.dish == :gravy and gravy.clues[0] == :relation("second cousin once removed")
+  expect gravy.dish == :gravy
+    and gravy.description.clues[0] == :relation("second cousin once removed")
 }
 
 fn parents_of(party: Reunion, person: Person) -> List<Person> {
@@ -70,10 +71,10 @@ test "the words of an errand are true of its target, and of nobody else" {
   for number in 0..60 {
     job = errand(party, number, colors)
     var fitting = party.family.ids()
-    for i, clue in job.clues {
+    for i, clue in job.description.clues {
       said = clues.words(clue)
       fitting.retain(id => all_truths[id].has(said))
-      expect fitting == clues.suspects(party, job.clues[..i + 1])
+      expect fitting == job.description.fitting[i]
     }
 
     expect fitting == [job.target]
@@ -87,8 +88,7 @@ test "each detail of a guest's looks fits just those of whom its words are true"
     for clue in clues.appearance(party, guest) {
       said = clues.words(clue)
       expect all_truths[guest].has(said)
-      expect clues.suspects(party, [clue])
-        == party.family.ids().filter(id => all_truths[id].has(said))
+      expect suspects(party, [clue]) == party.family.ids().filter(id => all_truths[id].has(said))
     }
   }
 }
@@ -99,7 +99,7 @@ test "a wrong guest gives the first detail that isn't true of them" {
   all_truths = truths_of_everyone(party)
   for number in 0..13 {
     job = errand(party, number, colors)
-    said = job.clues.map(clue => clues.words(clue))
+    said = job.description.clues.map(clue => clues.words(clue))
     for guest in 0..party.size() by 7 {
       if guest == job.target or guest == party.player { continue }
       missed = said.first_where(words => not all_truths[guest].has(words))

@@ -41,7 +41,7 @@ test family_of {
 
 fn errand_in_words(party: Reunion, number: Size) -> Text {
   job = errand(party, number)
-  details = job.clues.map(clue => clues.words(clue)).join(", ")
+  details = job.description.clues.map(clue => clues.words(clue)).join(", ")
   "{job.dish.name} for {party.person(job.target).full_name()}, who {details}"
 }
 
@@ -81,7 +81,8 @@ fn notes_of(seed: Int) -> u32 {
   party = generate(seed)
   checksum(List.filled_by(16, number => {
     found = note(party, number) else panic("there's no note")
-    "{found.writer} to {found.reader}: {found.clues.map(clue => clues.words(clue)).join(", ")}"
+    details = found.description.clues.map(clue => clues.words(clue)).join(", ")
+    "{found.writer} to {found.reader}: {details}"
   }))
 }
 

@@ -1,26 +1,20 @@
 // Whoever takes a dish writes a note to a relative, its reader.
 import random
-import ./clues { Clue, Colors, each_rules_somebody_out, fits_all, has_no_colors }
+import ./clues { Colors, Description, describes_just, has_no_colors }
 import ./errands
 import ./family { Id }
 import ./kinship { Tie, is_tie }
 import ./reunion { Reunion }
 
-pub data Note {
-  writer: Id,
-  reader: Id,
-  tie: Tie,
-  // The first is the relation, which counts from the writer.
-  clues: List<Clue>,
-  // For each clue, the guests who fit it and all those before it.
-  fitting: List<List<Id>>,
-}
+// The description's relation counts from the writer.
+pub data Note { writer: Id, reader: Id, tie: Tie, description: Description }
 
 // A note has its errand's number. There's none if nobody is the right distance from the writer.
 pub fn note(reunion: Reunion, number: Size, colors: Colors = :included) -> Note? {
   claim if result is some(found) {
     any outlook: Reunion {
-      is_seen_by(reunion, found.writer, outlook) and describes_just_its_reader(outlook, found)
+      is_seen_by(reunion, found.writer, outlook)
+        and describes_just(outlook, found.reader, found.description)
     }
   }
 
@@ -36,7 +30,7 @@ pub fn note(reunion: Reunion, number: Size, colors: Colors = :included) -> Note?
       and found.reader != found.writer
   }
 
-  claim if result is some(found) and colors == :left_out { has_no_colors(found.clues) }
+  claim if result is some(found) and colors == :left_out { has_no_colors(found.description.clues) }
 
   writer = errands.target_of(reunion, number)
   tie = try tie_to_reader(reunion, writer, steps_for(number))
@@ -114,26 +108,14 @@ spec fn is_seen_by(reunion: Reunion, writer: Id, outlook: Reunion) -> Bool {
     and identical(outlook.seating, reunion.seating)
 }
 
-spec fn describes_just_its_reader(outlook: Reunion, found: Note) -> Bool {
-  each_rules_somebody_out(outlook, found.clues) and every guest in 0..outlook.size() {
-    fits_all(outlook, guest, found.clues) == (guest == found.reader)
-  }
-}
-
 // `outlook` is the reunion as the writer sees it.
 fn address(outlook: Reunion, tie: Tie, number: Size, colors: Colors) -> Note {
-  claim describes_just_its_reader(outlook, result)
+  claim describes_just(outlook, result.reader, result.description)
   claim result.writer == tie.from and result.reader == tie.to and identical(result.tie, tie)
-  claim if colors == :left_out { has_no_colors(result.clues) }
+  claim if colors == :left_out { has_no_colors(result.description.clues) }
 
   // The errands have the streams above 0.
   var rng = random.stream(outlook.seed, -1 - number)
-  list = clues.describe(outlook, tie.to, clues.possible_clues(outlook, tie.to, colors, edit rng))
-  Note {
-    writer: tie.from,
-    reader: tie.to,
-    tie,
-    clues: list,
-    fitting: clues.narrowing(outlook, list),
-  }
+  description = clues.describe(outlook, tie.to, colors, edit rng)
+  Note { writer: tie.from, reader: tie.to, tie, description }
 }

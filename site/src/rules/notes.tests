@@ -11,7 +11,7 @@ fn addressed(seed: Int, nth: Size) -> (Text, Text, Int, Int) {
     party.person(found.writer).full_name(),
     terms.term(party.family, found.tie),
     party.seat(found.reader) + 1,
-    found.fitting[0].size,
+    found.description.candidates().size,
   )
 }
 
@@ -26,9 +26,10 @@ test addressed {
 test "the player counts among Leo's first cousins, and the details leave only Ian" {
   party = generate(24)
   found = note(party, 0) else panic("there's no note")
-  expect found.fitting[0].map(id => party.person(id).full_name()).sorted()
+  expect found.description.candidates().map(id => party.person(id).full_name()).sorted()
     == ["Ian Lark", "Pia Lark", "Willa Lark"]
-  expect found.fitting[0].has(party.player) and found.fitting.last() == [found.reader]
+  expect found.description.candidates().has(party.player)
+    and found.description.fitting.last() == [found.reader]
 }
 
 test "with nobody to count, there's no note" {
@@ -68,12 +69,14 @@ test "a note's reader and relation are the model's, and its details narrow them 
     expect counted_out(party, found.writer, model, [4, 5, 6][number % 3]) == found.reader
 
     term = terms.term(party.family, found.tie)
-    expect found.clues[0] == :relation(term) and closest_words(model[found.reader]).has(term)
+    expect found.description.clues[0] == :relation(term)
+      and closest_words(model[found.reader]).has(term)
     var left = party.family.ids().filter(id => model[id].any(relation => relation.words == term))
-    expect found.fitting[0] == left
-    for i in 1..found.clues.size {
-      left.retain(id => clues.fits(party, id, found.clues[i]))
-      expect found.fitting[i] == left and left.size < found.fitting[i - 1].size
+    expect found.description.candidates() == left
+    for i in 1..found.description.clues.size {
+      left.retain(id => clues.fits(party, id, found.description.clues[i]))
+      expect found.description.fitting[i] == left
+        and left.size < found.description.fitting[i - 1].size
     }
 
     expect left == [found.reader]

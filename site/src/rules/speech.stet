@@ -85,8 +85,7 @@ pub fn looks_in_words(reunion: Reunion, guest: Id) -> Text {
 
 // What a guest says when the dish isn't for them, which names the first clue that they don't fit.
 pub fn refusal(reunion: Reunion, guest: Id, errand: Errand) -> Text {
-  missed = errand.clues.first_where(clue => not clues.fits(reunion, guest, clue))
-    else panic("only the target fits every clue")
+  missed = errand.description.first_missed_by(guest)
   match missed {
     :relation(term) => "I'm your {reunion.relation(guest)}, and that's for your {term}."
     else => near_miss(missed)
@@ -94,13 +93,12 @@ pub fn refusal(reunion: Reunion, guest: Id, errand: Errand) -> Text {
 }
 
 pub fn note_refusal(reunion: Reunion, guest: Id, note: Note) -> Text {
-  missed = note.fitting.find_where(left => not left.has(guest))
-    else panic("only the reader fits every clue")
+  missed = note.description.first_missed_by(guest)
   writer = reunion.person(note.writer)
-  match note.clues[missed] {
+  match missed {
     :relation(term) => "I'm {writer.name}'s {reunion.term(note.writer, guest)}, "
       + "and that's for {her_or_his(writer.sex)} {term}."
-    else => near_miss(note.clues[missed])
+    else => near_miss(missed)
   }
 }
 

@@ -168,7 +168,7 @@ test "a wrong guest says what they are to the writer, or if they have the relati
       if [note.reader, note.writer, party.player].has(guest) { continue }
       said = note_refusal(party, guest, note)
       if model.any(relation => relation.words == term) {
-        missed = note.clues[1..].first_where(clue => not clues.fits(party, guest, clue))
+        missed = note.description.clues[1..].first_where(clue => not clues.fits(party, guest, clue))
           else panic("a second guest fits the note")
         expect said == "Close, but that's for someone who {clues.words(missed)}."
       } else {

@@ -25,7 +25,7 @@ pub fn hand_over() {
 
 // The guests who are marked on the tree and the table.
 pub live marked: List<Id> = if post.note is some(note) {
-  if post.is_marking { note.fitting[0] } else { [] }
+  if post.is_marking { note.description.candidates() } else { [] }
 } else {
-  if meal.is_marking { meal.candidates } else { [] }
+  if meal.is_marking { meal.errand.description.candidates() } else { [] }
 }

@@ -1,7 +1,6 @@
 // The errand in hand. Each family's progress is saved in the browser.
 import json { Json }
 import storage
-import ../rules/clues
 import ../rules/directions { directions }
 import ../rules/errands
 import ../rules/family { Id }
@@ -82,9 +81,6 @@ pub fn take_next_errand() {
   change(it => it.take_next_errand())
 }
 
-// Everyone who has the relation that the errand names. The player can have them marked.
-pub live candidates = clues.suspects(party.reunion, @errand.clues[..1])
-
 // The marks go by the family's seed and the errand's number, so they outlast a change of wording.
 var marking: (Int, Size)? = none
 pub live is_marking = @marking == (party.seed, @number) and not @progress.is_delivered()
@@ -94,7 +90,7 @@ pub fn toggle_marks() {
     @marking = none
   } else {
     @marking = (party.seed, @number)
-    talk.show_on_tree(@candidates + [party.reunion.player])
+    talk.show_on_tree(@errand.description.candidates() + [party.reunion.player])
   }
 }
 

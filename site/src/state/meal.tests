@@ -37,7 +37,7 @@ test "nobody takes the dish for missing just one detail, sharing a name or sitti
   (family, nth) = each((1, 1), (136, 1), (1, 7), (2, 2), (76, 7), (664, 19))
   guests = generate(family)
   wanted = errands.errand(guests, Size(nth - 1))
-  wrong = lookalikes(guests, wanted.target, wanted.clues)
+  wrong = lookalikes(guests, wanted.target, wanted.description.clues)
   expect wrong.size > 2
 
   tab = open_at_errand(family, nth)

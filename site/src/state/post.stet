@@ -74,7 +74,7 @@ pub fn toggle_marks() {
     change(it => it.use_hint(:clear_marks))
   } else {
     change(it => it.use_hint(:mark))
-    talk.show_on_tree(held.fitting[0] + [held.writer])
+    talk.show_on_tree(held.description.candidates() + [held.writer])
   }
 }
 

@@ -259,7 +259,7 @@ test "nobody takes a note for missing just one detail, sharing a name or sitting
   (family, nth) = each((1, 2), (24, 1), (40, 6), (311, 18))
   guests = generate(family)
   wanted = notes.note(guests, Size(nth - 1)) else panic("there's no note")
-  wrong = lookalikes(guests.seen_by(wanted.writer), wanted.reader, wanted.clues)
+  wrong = lookalikes(guests.seen_by(wanted.writer), wanted.reader, wanted.description.clues)
     .filter(id => id != guests.player)
   expect wrong.size > 2
 

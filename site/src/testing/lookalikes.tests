@@ -2,6 +2,7 @@
 import ../rules/clues { Clue }
 import ../rules/family { Id }
 import ../rules/reunion { Reunion }
+import ../rules/suspects { suspects }
 
 // Each of them shares the name, sits alongside, or misses just one of the clues. `outlook` is the
 // reunion as it's seen by whoever the relation counts from, and they're never a lookalike.
@@ -11,7 +12,7 @@ pub fn lookalikes(outlook: Reunion, wanted: Id, list: [Clue]) -> List<Id> {
       or (Int(outlook.seat(id)) - outlook.seat(wanted)).abs() == 1
   )
   for missed in 0..list.size {
-    others = clues.suspects(outlook, list[..missed] + list[missed + 1..])
+    others = suspects(outlook, list[..missed] + list[missed + 1..])
     if others.first_where(id => id != wanted) is some(other) { found.push(other) }
   }
 

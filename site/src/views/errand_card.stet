@@ -1,7 +1,6 @@
 // The card that says what to carry, and to whom. A note in hand takes the errand's place on it.
-import ../rules/clues { Clue }
+import ../rules/clues { Description }
 import ../rules/errands { Dish }
-import ../rules/family { Id }
 import ../rules/notes { Note }
 import ../rules/speech
 import ../rules/terms
@@ -39,22 +38,19 @@ view Errand() {
     </div>
     if @is_delivered {
       <WhatNext/>
-    } else if meal.errand.clues.size > 1 {
-      <Details
-        list={meal.errand.clues}
-        fitting={clues.narrowing(party.reunion, meal.errand.clues)}
-      />
+    } else {
+      <Details description={meal.errand.description}/>
     }
   </section>
 }
 
 view Order() {
-  live count = meal.candidates.size
+  live count = meal.errand.description.candidates().size
 
   <div>
     <h2>
       "Take the {meal.errand.dish.name} to your "
-      if meal.errand.clues[0] is :relation(term) { <b>{term}</b> }
+      if meal.errand.description.clues[0] is :relation(term) { <b>{term}</b> }
     </h2>
     <p class="count">
       <span>
@@ -68,7 +64,10 @@ view Order() {
 }
 
 // Beside each detail is the number of guests who still fit, which ends at one.
-view Details(list: List<Clue>, fitting: List<List<Id>>) {
+view Details(description: Description) {
+  (list, fitting) = (description.clues, description.fitting)
+
+  if list.size == 1 { return }
   <div id="details" class="details" tabindex="-1">
     <p id="details-start">"It's the one who"</p>
     <ol>
@@ -174,12 +173,12 @@ view Address(note: Note) {
     "Take "
     <button class="link" on.click={talk.walk_to(note.writer)}>{@writer.full_name()}</button>
     "'s note to {terms.her_or_his(@writer.sex)} "
-    if note.clues[0] is :relation(term) { <b>{term}</b> }
+    if note.description.clues[0] is :relation(term) { <b>{term}</b> }
   </h2>
 }
 
 view Leads(note: Note) {
-  live count = note.fitting[0].size
+  live count = note.description.candidates().size
   live they = terms.by_sex(party.reunion.person(note.writer).sex, "She", "He")
 
   <p class="count">
@@ -194,7 +193,7 @@ view Leads(note: Note) {
       if post.is_marking { "Clear the marks" } else { "Mark them on the tree" }
     </Hint>
   </p>
-  if note.clues.size > 1 { <Details list={note.clues} fitting={note.fitting}/> }
+  <Details description={note.description}/>
   if post.trip.is_spelled_out {
     <p id="spelled-out" class="spelled-out" tabindex="-1">
       {speech.spelled_out(party.reunion, note.tie)}
