@@ -6,10 +6,10 @@ import ./family { Id }
 import ./kinship { Tie, is_tie }
 import ./reunion { Reunion }
 
-// The description's relation counts from the writer.
-pub data Note { writer: Id, reader: Id, tie: Tie, description: Description }
+// A note has its errand's number, and its description's relation counts from the writer.
+pub data Note { number: Size, writer: Id, reader: Id, tie: Tie, description: Description }
 
-// A note has its errand's number. There's none if nobody is the right distance from the writer.
+// There's no note if nobody is the right distance from the writer.
 pub fn note(reunion: Reunion, number: Size, colors: Colors = :included) -> Note? {
   claim if result is some(found) {
     any outlook: Reunion {
@@ -117,5 +117,5 @@ fn address(outlook: Reunion, tie: Tie, number: Size, colors: Colors) -> Note {
   // The errands have the streams above 0.
   var rng = random.stream(outlook.seed, -1 - number)
   description = clues.describe(outlook, tie.to, colors, edit rng)
-  Note { writer: tie.from, reader: tie.to, tie, description }
+  Note { number, writer: tie.from, reader: tie.to, tie, description }
 }

@@ -4,6 +4,7 @@ import ../rules/errands { Dish }
 import ../rules/notes { Note }
 import ../rules/speech
 import ../rules/terms
+import ../state/hand
 import ../state/meal
 import ../state/party
 import ../state/post
@@ -13,10 +14,9 @@ import ./lineage { Chain }
 import ./more_details { MoreDetails }
 
 pub view ErrandCard() {
-  if post.note is some(note) and post.number is some(number) {
-    <NoteInHand note={note} number={number + 1} key={number}/>
-  } else {
-    <Errand/>
+  match hand.job {
+    :errand => <Errand/>
+    :note(note) => <NoteInHand note={note} key={note.number}/>
   }
 }
 
@@ -127,7 +127,7 @@ view DeliveredFooter(children: view()) {
   <footer id="errand-footer">children()</footer>
 }
 
-view NoteInHand(note: Note, number: Int) {
+view NoteInHand(note: Note) {
   live is_delivered = post.trip.is_delivered
 
   <section
@@ -138,7 +138,7 @@ view NoteInHand(note: Note, number: Int) {
     tabindex="-1"
   >
     <header>
-      <p class="number">"Note {number}"</p>
+      <p class="number">"Note {note.number + 1}"</p>
       if not @is_delivered {
         <button class="link" on.click={return_to_errand()}>"Put it down"</button>
       }

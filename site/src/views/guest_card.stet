@@ -4,9 +4,7 @@ import ../rules/kinship { Tie }
 import ../rules/speech
 import ../state/hand
 import ../state/lookup
-import ../state/meal
 import ../state/party
-import ../state/post
 import ../state/route
 import ../state/talk
 import ../state/viewport
@@ -60,13 +58,15 @@ view Guest(tie: Tie) {
       </p>
     </div>
     <div class="choices">
-      if post.can_offer(@id) {
-        <button class="primary" on.click={hand.hand_over()}>"Hand over the note"</button>
-      } else if not hand.has_note and not meal.progress.is_delivered() {
-        <button on.click={hand.ask_the_way()}><Icon name={icons.signpost}/>"Ask the way"</button>
-        <button class="primary" on.click={hand.hand_over()}>
-          "Hand over the {meal.errand.dish.name}"
+      match hand.load_for(@id) {
+        some(:dish(dish)) => {
+          <button on.click={hand.ask_the_way()}><Icon name={icons.signpost}/>"Ask the way"</button>
+          <button class="primary" on.click={hand.hand_over()}>"Hand over the {dish.name}"</button>
+        }
+        some(:note) => <button class="primary" on.click={hand.hand_over()}>
+          "Hand over the note"
         </button>
+        none => {}
       }
 
       <FamilyButton/>

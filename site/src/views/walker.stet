@@ -3,18 +3,12 @@ import math { pi }
 import ../state/hand
 import ../state/meal
 import ../state/party
-import ../state/post
 import ../state/viewport
 import ./dishes { Drawing, Envelope }
 import ./face { Bust }
 
 pub view Walker() {
   live player = party.reunion.person(party.reunion.player)
-  live is_empty_handed = if hand.has_note {
-    post.trip.is_delivered
-  } else {
-    meal.progress.is_delivered()
-  }
 
   // She takes a step for each seat that she passes, and ducks out of sight as the tree rises.
   live stride = ((viewport.camera.center - 0.5) * pi).sin()
@@ -28,13 +22,13 @@ pub view Walker() {
   >
     <path class="sleeve outfit-{@player.style.outfit.name}" d="M26 56Q54 74 62 42"/>
     <g transform="scale(0.92)">
-      <Bust person={@player} mood={if @is_empty_handed { :delighted } else { :calm }} gaze={1}/>
+      <Bust person={@player} mood={if hand.load is none { :delighted } else { :calm }} gaze={1}/>
     </g>
     <path class="hand complexion" style.--tone="{@player.looks.skin}%" d="M60 35h7"/>
     <rect class="tray" x="32" y="27" width="66" height="4" rx="2"/>
-    if not @is_empty_handed {
+    if hand.load is some(load) {
       <g transform="translate(65 27)">
-        if hand.has_note { <Envelope/> } else { <Drawing dish={meal.errand.dish}/> }
+        if load is :dish(dish) { <Drawing dish={dish}/> } else { <Envelope/> }
       </g>
     }
   </g>
