@@ -2,6 +2,7 @@
 import widgets/shortcuts { Command }
 import ../rules/chart
 import ./hand
+import ./landmarks { Landmark }
 import ./lookup
 import ./party
 import ./route
@@ -57,7 +58,7 @@ fn run(command: Action) {
     :ask => hand.ask_the_way()
     :hand_over => hand.hand_over()
     :look_up(list) => lookup.show(list)
-    :search => Window.focus("search")
+    :search => Landmark.search.focus()
     :help => open_help()
   }
 }

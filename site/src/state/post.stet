@@ -6,6 +6,7 @@ import ../rules/family { Id }
 import ../rules/notes { Note }
 import ../rules/satchel { Satchel, Trip }
 import ../rules/speech
+import ./landmarks { Landmark }
 import ./meal
 import ./party
 import ./talk { Reply }
@@ -47,7 +48,7 @@ fn change(step: pure fn(edit Satchel)) {
 pub fn pick_up(errand: Size) {
   seed = party.seed
   @store.change(saved => saved.by_seed.get_or_insert(seed, Satchel()).pick_up(errand))
-  Window.focus("errand")
+  Landmark.card.focus()
 }
 
 pub fn put_down() { change(it => it.put_down()) }

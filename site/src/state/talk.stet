@@ -4,6 +4,7 @@ import ../rules/chart { position }
 import ../rules/family { Id }
 import ../rules/kinship { Tie }
 import ../rules/speech
+import ./landmarks { Landmark }
 import ./party
 import ./viewport
 
@@ -41,8 +42,15 @@ pub fn refusal(words: Text) -> Reply { Reply { call: "That's not for me!", words
 // In a low window, the page may have been scrolled down past the faces.
 pub fn walk_to(id: Id) {
   greet(id)
-  Window.scroll_into_view("stage")
+  Landmark.stage.scroll_into_view()
   viewport.fly_to(viewport.standing_at(party.reunion.seat(id)))
+}
+
+// Walks to a guest who was chosen from a list. The focus goes to their card, which puts a phone's
+// keyboard away and frees the shortcuts. That scrolls the page, so it comes before the walk.
+pub fn visit(id: Id) {
+  Landmark.guest_card.focus()
+  walk_to(id)
 }
 
 // Draws back until all these people show on the tree.

@@ -5,6 +5,7 @@ import ../rules/notes { Note }
 import ../rules/speech
 import ../rules/terms
 import ../state/hand
+import ../state/landmarks { Landmark }
 import ../state/meal
 import ../state/party
 import ../state/post
@@ -24,7 +25,7 @@ view Errand() {
   live number = meal.progress.errand + 1
   live is_delivered = meal.progress.is_delivered()
 
-  <section id="errand" class="errand" class.delivered={@is_delivered} aria-label="Errand">
+  <section id={Landmark.card.id} class="errand" class.delivered={@is_delivered} aria-label="Errand">
     <header>
       <p class="number">
         "Errand {@number}"
@@ -68,11 +69,11 @@ view Details(description: Description) {
   (list, fitting) = (description.clues, description.fitting)
 
   if list.size == 1 { return }
-  <div id="details" class="details" tabindex="-1">
-    <p id="details-start">"It's the one who"</p>
+  <div id={Landmark.details.id} class="details" tabindex="-1">
+    <p id={Landmark.details_start.id}>"It's the one who"</p>
     <ol>
       for i in 1..list.size {
-        <li id={if i == list.size - 1 { "details-end" } else { none }}>
+        <li id={if i == list.size - 1 { Landmark.details_end.id } else { none }}>
           "{clues.words(list[i])} "
           <span data-tip="How many guests still fit">"{fitting[i].size} left"</span>
         </li>
@@ -120,18 +121,18 @@ view WhatNext() {
 // or if there's no room, as much of it as leaves the buttons in view.
 view DeliveredFooter(children: view()) {
   task show_card {
-    Window.scroll_into_view("errand")
-    Window.scroll_into_view("errand-footer")
+    Landmark.card.scroll_into_view()
+    Landmark.card_footer.scroll_into_view()
   }
 
-  <footer id="errand-footer">children()</footer>
+  <footer id={Landmark.card_footer.id}>children()</footer>
 }
 
 view NoteInHand(note: Note) {
   live is_delivered = post.trip.is_delivered
 
   <section
-    id="errand"
+    id={Landmark.card.id}
     class="errand note"
     class.delivered={@is_delivered}
     aria-label="Note"
@@ -163,7 +164,7 @@ view NoteInHand(note: Note) {
 
 fn return_to_errand() {
   post.put_down()
-  Window.scroll_into_view("errand")
+  Landmark.card.scroll_into_view()
 }
 
 view Address(note: Note) {
@@ -195,7 +196,7 @@ view Leads(note: Note) {
   </p>
   <Details description={note.description}/>
   if post.trip.is_spelled_out {
-    <p id="spelled-out" class="spelled-out" tabindex="-1">
+    <p id={Landmark.spelled_out.id} class="spelled-out" tabindex="-1">
       {speech.spelled_out(party.reunion, note.tie)}
     </p>
   }
@@ -203,7 +204,7 @@ view Leads(note: Note) {
 
 fn spell_out() {
   post.spell_out()
-  Window.focus("spelled-out")
+  Landmark.spelled_out.focus()
 }
 
 // An errand's marks are free, so a hint shows its price.

@@ -1,18 +1,10 @@
 // The close family of the guest whose card is showing, or else the player's own.
 import widgets/dialog
 import ../rules/close_family
-import ../rules/family { Id }
 import ../state/lookup
 import ../state/party
 import ../state/talk
 import ./face { Avatar }
-
-// Moving the focus scrolls the page, so it comes before the walk, which scrolls back to the faces.
-fn visit(relative: Id) {
-  lookup.close()
-  Window.focus("guest-card")
-  talk.walk_to(relative)
-}
 
 pub view FamilyList() {
   live id = talk.guest else party.reunion.player
@@ -26,7 +18,13 @@ pub view FamilyList() {
       for member in close_family.members(party.reunion, @id) {
         relative = party.reunion.person(member.id)
         <li class.player={member.id == party.reunion.player}>
-          <button class="plain" on.click={visit(member.id)}>
+          <button
+            class="plain"
+            on.click={
+              lookup.close()
+              talk.visit(member.id)
+            }
+          >
             <Avatar person={relative}/>
             <span>
               <b>{relative.full_name()}</b> " "

@@ -1,6 +1,7 @@
 // The end of the meal, when the family raises a glass to the player.
 import widgets/dialog
 import ../rules/errands { Dish }
+import ../state/landmarks { Landmark }
 import ../state/meal
 import ../state/party
 import ./dishes { DishIcon }
@@ -12,9 +13,14 @@ pub view FinalToast() {
   live total = @earned.sum(stars => Int(stars))
 
   // The focus starts on the last button, and would scroll the total out of a small window.
-  task open_at_top { Window.scroll("toast", 0, 0) }
+  task open_at_top { Landmark.toast.scroll_to_top() }
 
-  <dialog.Dialog id="toast" class="final-toast" aria-label="A toast" on.close={meal.sit_down()}>
+  <dialog.Dialog
+    id={Landmark.toast.id}
+    class="final-toast"
+    aria-label="A toast"
+    on.close={meal.sit_down()}
+  >
     <h2>"A toast to {party.reunion.person(party.reunion.player).name}!"</h2>
     <p class="total">
       "{party.reunion.size().with_commas()} glasses are raised. You earned {@total} of {3 * Dish.all.size} stars."

@@ -3,6 +3,7 @@ import icons { Icon }
 import ../rules/kinship { Tie }
 import ../rules/speech
 import ../state/hand
+import ../state/landmarks { Landmark }
 import ../state/lookup
 import ../state/party
 import ../state/route
@@ -12,7 +13,7 @@ import ./face { Avatar }
 import ./lineage { Lineage }
 
 pub view GuestCard() {
-  <section id="guest-card" class="guest-card" aria-label="Guest" tabindex="-1">
+  <section id={Landmark.guest_card.id} class="guest-card" aria-label="Guest" tabindex="-1">
     if talk.tie is some(tie) { <Guest tie={tie}/> } else { <Welcome/> }
   </section>
 }

@@ -1,6 +1,7 @@
 import widgets/combobox { Combobox }
 import ../rules/family { Id }
 import ../rules/search { find_guests }
+import ../state/landmarks { Landmark }
 import ../state/party
 import ../state/talk
 import ./face { Avatar }
@@ -8,16 +9,8 @@ import ./face { Avatar }
 pub view GuestSearch() {
   var typed = ""
 
-  // The focus leaves the field, which puts a phone's keyboard away and frees the shortcuts. That
-  // scrolls the page, so it comes before the walk, which scrolls back to the faces.
-  fn visit(guest: Id) {
-    @typed = ""
-    Window.focus("guest-card")
-    talk.walk_to(guest)
-  }
-
   <Combobox
-    id="search"
+    id={Landmark.search.id}
     aria-label="Find a guest"
     placeholder="Find a guest"
     mode={:auto_highlight}
@@ -31,7 +24,10 @@ pub view GuestSearch() {
     text={@typed}
     options={find_guests(party.reunion, @typed)}
     on.input={@typed = value}
-    on.pick={visit(value)}
+    on.pick={
+      @typed = ""
+      talk.visit(value)
+    }
   >
     view row(guest) { <Match guest={guest}/> }
   </Combobox>

@@ -1,6 +1,7 @@
 // The sign that some of an errand's details are out of sight. Pressing it scrolls to them.
 import icons { Icon }
 import page { Rect }
+import ../state/landmarks { Landmark }
 
 type Side = above | below
 
@@ -44,9 +45,10 @@ fn find_cut(boxes: Map<Part, Rect>) -> Cut? {
 // It shows the whole card if that fits, or else all the details, or at least those that were
 // hidden.
 fn scroll_toward(side: Side) {
-  Window.scroll_into_view("errand")
-  Window.scroll_into_view("details")
-  Window.scroll_into_view(if side == :above { "details-start" } else { "details-end" })
+  Landmark.card.scroll_into_view()
+  Landmark.details.scroll_into_view()
+  hidden = if side == :above { Landmark.details_start } else { Landmark.details_end }
+  hidden.scroll_into_view()
 }
 
 pub view MoreDetails() {

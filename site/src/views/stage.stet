@@ -1,6 +1,7 @@
 // The picture, and the gestures that move along it.
 import extra/gestures
 import ../rules/family { Id }
+import ../state/landmarks { Landmark }
 import ../state/talk
 import ../state/viewport
 import ./bubble { Bubble }
@@ -62,7 +63,7 @@ pub view Stage() {
     }
   }
 
-  <div id="stage" class="stage">
+  <div id={Landmark.stage.id} class="stage">
     <svg
       width={@frame.width}
       height={@frame.height}
