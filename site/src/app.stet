@@ -4,8 +4,8 @@ import widgets/tooltips
 import ./rules/progress { Progress }
 import ./rules/satchel { Satchel }
 import ./state/commands
+import ./state/dialogs
 import ./state/hand
-import ./state/lookup
 import ./state/meal
 import ./state/party
 import ./state/post
@@ -35,10 +35,12 @@ view Page() {
     <Stage/>
     <Overview/>
     <div class="cards"><ErrandCard/><GuestCard/></div>
-    if meal.is_toasting { <FinalToast/> }
-    if lookup.open == :family { <FamilyList/> }
-    if lookup.open == :notes { <NotesList/> }
-    if commands.is_help_open { <Help/> }
+
+    // The meal may have gone on in another tab since she stood for the toast.
+    if dialogs.is_open(:toast) and meal.is_meal_over { <FinalToast/> }
+    if dialogs.is_open(:family) { <FamilyList/> }
+    if dialogs.is_open(:notes) { <NotesList/> }
+    if dialogs.is_open(:help) { <Help/> }
     <tooltips.Tooltips/>
   </main>
 }
@@ -50,13 +52,13 @@ view Header() {
       <p>"{party.reunion.size().with_commas()} guests, eight generations"</p>
     </hgroup>
     <div class="search"><GuestSearch/></div>
-    <button class="ghost" aria-label="Notes" on.click={lookup.show(:notes)}>
+    <button class="ghost" aria-label="Notes" on.click={dialogs.open(:notes)}>
       <Icon name={icons.mail}/><span class="label">"Notes"</span>
     </button>
     <button class="ghost" aria-label="Another family" on.click={party.meet_another_family()}>
       <Icon name={icons.dices}/><span class="label">"Another family"</span>
     </button>
-    <button class="ghost" aria-label="How to play" on.click={commands.open_help()}>
+    <button class="ghost" aria-label="How to play" on.click={dialogs.open(:help)}>
       <Icon name={icons.circle_question_mark}/><span class="label">"How to play"</span>
     </button>
   </header>

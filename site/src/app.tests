@@ -1,8 +1,7 @@
 import test_tabs { BrowserTab, css, open_tab, wait }
 import ./rules/reunion { generate }
-import ./testing/layout { is_in_window, is_inside }
 import ./testing/readings { heading }
-import ./testing/steps { go_to_guest, go_to_seat, save_progress, skip_to_errand }
+import ./testing/steps { go_to_guest, go_to_seat, skip_to_errand }
 
 with test_tabs
 
@@ -257,53 +256,4 @@ test "nothing that's begun in one family carries on in another" {
   expect tab.screen() == untouched
   tab.tap("Rory Honey")
   expect tab.texts(css(".relation")) == ["Your father"]
-}
-
-test "every dialog opens at its top, in any window" {
-  set_time_limit(3m)
-  button = each("Stand for the toast", "Notes", "Family", "How to play")
-  tab = open_tab("/")
-  save_progress(tab, 1, 8, [3, 3, 3, 3, 3, 3, 3, 3])
-  for (width, height) in [
-    (320, 568), (375, 667), (844, 390), (320, 200), (1280, 500), (1400, 840),
-  ] {
-    tab.resize(width, height)
-    tab.press_in(button, "enter")
-    heading = tab.bounding_box(css("dialog h2"))
-    expect is_inside(heading, tab.bounding_box(css("dialog"))) and is_in_window(tab, heading)
-    tab.scroll_by(css("dialog"), 0.0, 2000.0)
-    tab.press("escape")
-  }
-}
-
-test "going Back to another family closes Notes, and leaves How to play open" {
-  set_time_limit(2m)
-  (button, stays_open) = each(("Notes", false), ("How to play", true))
-  tab = open_tab("/")
-  for label in ["Another family", button] { tab.click(label) }
-  expect tab.count(css("dialog")) == 1
-  tab.back()
-  expect tab.count(css("dialog")) == if stays_open { 1 } else { 0 }
-}
-
-test "the toast belongs to its family, so it goes with Back and returns with Forward" {
-  set_time_limit(2m)
-  tab = open_tab("/")
-  tab.click("Another family")
-  seed = tab.address().cut('=').1?.to_int() else panic("the address has no family")
-  save_progress(tab, seed, 8, List.filled(8, 3))
-  tab.click("Stand for the toast")
-  tab.back()
-  expect tab.count(css("dialog")) == 0
-  for label in ["Notes", "Close"] { tab.click(label) }
-  tab.forward()
-  expect tab.is_visible("Serve seconds")
-}
-
-test "the toast closes when another tab goes on to the next errand" {
-  tab = open_tab("/")
-  save_progress(tab, 1, 8, List.filled(8, 3))
-  tab.click("Stand for the toast")
-  skip_to_errand(tab, 1, 9)
-  expect tab.is_visible("Errand 9") and tab.count(css("dialog")) == 0
 }

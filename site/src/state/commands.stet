@@ -1,9 +1,9 @@
 // Everything that can be done from the keyboard.
 import widgets/shortcuts { Command }
 import ../rules/chart
+import ./dialogs { Dialog }
 import ./hand
 import ./landmarks { Landmark }
-import ./lookup
 import ./party
 import ./route
 import ./talk
@@ -17,9 +17,8 @@ pub type Action =
   | home
   | ask
   | hand_over
-  | look_up(lookup.Lookup)
+  | open(Dialog)
   | search
-  | help
 
 pub const all: List<Command<Action>> = [
   Command { id: :step(-1), label: "Greet the guest to the left", keys: "left" },
@@ -32,17 +31,13 @@ pub const all: List<Command<Action>> = [
   Command { id: :home, label: "Go back to your seat", keys: "h" },
   Command { id: :ask, label: "Ask the way", keys: "a" },
   Command { id: :hand_over, label: "Hand over the dish or note", keys: "g" },
-  Command { id: :look_up(:family), label: "List the guest's family", keys: "f" },
-  Command { id: :look_up(:notes), label: "List your notes", keys: "n" },
+  Command { id: :open(:family), label: "List the guest's family", keys: "f" },
+  Command { id: :open(:notes), label: "List your notes", keys: "n" },
   Command { id: :search, label: "Find a guest", keys: "/" },
-  Command { id: :help, label: "Open this help", keys: "?" },
+  Command { id: :open(:help), label: "Open this help", keys: "?" },
 ]
 
 var listener = shortcuts.Listener()
-pub var is_help_open = false
-
-pub fn open_help() { @is_help_open = true }
-pub fn close_help() { @is_help_open = false }
 
 pub fn hear(event: KeyEvent) {
   if @listener.press(event, all) is some(command) { run(command) }
@@ -57,9 +52,8 @@ fn run(command: Action) {
     :home => viewport.go_home()
     :ask => hand.ask_the_way()
     :hand_over => hand.hand_over()
-    :look_up(list) => lookup.show(list)
+    :open(dialog) => dialogs.open(dialog)
     :search => Landmark.search.focus()
-    :help => open_help()
   }
 }
 

@@ -6,6 +6,7 @@ import ../rules/errands
 import ../rules/family { Id }
 import ../rules/progress { Progress }
 import ../rules/speech
+import ./dialogs
 import ./party
 import ./talk { Reply }
 import ./viewport
@@ -77,7 +78,7 @@ pub fn hand_over() {
 }
 
 pub fn take_next_errand() {
-  sit_down()
+  dialogs.close(:toast)
   change(it => it.take_next_errand())
 }
 
@@ -95,9 +96,4 @@ pub fn toggle_marks() {
 }
 
 // When the last dish of the first round has arrived, the family makes a toast before it goes on.
-var toasted_seed: Int? = none
-pub live is_toasting = @toasted_seed == party.seed and @is_meal_over
 pub live is_meal_over = @progress.is_delivered() and @progress.earned.size == errands.Dish.all.size
-
-pub fn stand_for_toast() { @toasted_seed = party.seed }
-pub fn sit_down() { @toasted_seed = none }

@@ -4,6 +4,7 @@ import ../rules/errands { Dish }
 import ../rules/notes { Note }
 import ../rules/speech
 import ../rules/terms
+import ../state/dialogs
 import ../state/hand
 import ../state/landmarks { Landmark }
 import ../state/meal
@@ -106,7 +107,7 @@ view WhatNext() {
     }
 
     if meal.is_meal_over {
-      <button class="primary onward" autofocus on.click={meal.stand_for_toast()}>
+      <button class="primary onward" autofocus on.click={dialogs.open(:toast)}>
         "Stand for the toast"
       </button>
     } else {

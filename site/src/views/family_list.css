@@ -1,6 +1,9 @@
-.family-list { width: min(540px, 94vw); max-width: none; background: var(--paper); color: var(--ink) }
-header { display: flex; flex-wrap: nowrap; align-items: center; justify-content: space-between; gap: 12px }
-h2 { margin: 0; color: var(--wine); font: 700 1.35rem/1.15 var(--font-heading) }
+.family-list { --dialog-width: 540px }
+
+/* A long name wraps beside the button. */
+.family-list :global(header) { flex-wrap: nowrap }
+.family-list :global(h2) { font-size: 1.35rem; line-height: 1.15 }
+
 p { margin: 8px 0 0; color: var(--faded-ink) }
 
 ul { columns: 200px; margin: 10px -6px 0; padding: 0; list-style: none; --avatar-size: 40px }

@@ -1,9 +1,9 @@
 // The close family of the guest whose card is showing, or else the player's own.
-import widgets/dialog
 import ../rules/close_family
-import ../state/lookup
+import ../state/dialogs
 import ../state/party
 import ../state/talk
+import ./dialog_frame { TitledFrame }
 import ./face { Avatar }
 
 pub view FamilyList() {
@@ -11,8 +11,7 @@ pub view FamilyList() {
   live person = party.reunion.person(@id)
   live title = if talk.guest is none { "Your family" } else { "{@person.full_name()}'s family" }
 
-  <dialog.Dialog class="family-list" aria-label={@title} on.close={lookup.close()}>
-    <header><h2>{@title}</h2><button on.click={lookup.close()}>"Close"</button></header>
+  <TitledFrame dialog={:family} title={@title} class="family-list">
     if @person.parents is none { <p>"No parents are recorded."</p> }
     <ul>
       for member in close_family.members(party.reunion, @id) {
@@ -21,7 +20,7 @@ pub view FamilyList() {
           <button
             class="plain"
             on.click={
-              lookup.close()
+              dialogs.close(:family)
               talk.visit(member.id)
             }
           >
@@ -34,5 +33,5 @@ pub view FamilyList() {
         </li>
       }
     </ul>
-  </dialog.Dialog>
+  </TitledFrame>
 }

@@ -1,4 +1,4 @@
-.final-toast { width: min(720px, 94vw); max-width: none; background: var(--paper); color: var(--ink); text-align: center }
+.final-toast { --dialog-width: 720px; text-align: center }
 h2 { margin: 0; color: var(--wine); font: 700 2rem var(--font-heading) }
 .total { margin: 4px 0 0; color: var(--faded-ink) }
 

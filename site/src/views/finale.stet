@@ -1,9 +1,9 @@
 // The end of the meal, when the family raises a glass to the player.
-import widgets/dialog
 import ../rules/errands { Dish }
 import ../state/landmarks { Landmark }
 import ../state/meal
 import ../state/party
+import ./dialog_frame { Frame }
 import ./dishes { DishIcon }
 import ./errand_card { Stars }
 import ./face { Avatar }
@@ -15,12 +15,7 @@ pub view FinalToast() {
   // The focus starts on the last button, and would scroll the total out of a small window.
   task open_at_top { Landmark.toast.scroll_to_top() }
 
-  <dialog.Dialog
-    id={Landmark.toast.id}
-    class="final-toast"
-    aria-label="A toast"
-    on.close={meal.sit_down()}
-  >
+  <Frame dialog={:toast} id={Landmark.toast.id} class="final-toast" aria-label="A toast">
     <h2>"A toast to {party.reunion.person(party.reunion.player).name}!"</h2>
     <p class="total">
       "{party.reunion.size().with_commas()} glasses are raised. You earned {@total} of {3 * Dish.all.size} stars."
@@ -39,7 +34,7 @@ pub view FinalToast() {
       </button>
       <button class="primary" autofocus on.click={meal.take_next_errand()}>"Serve seconds"</button>
     </footer>
-  </dialog.Dialog>
+  </Frame>
 }
 
 view ServedDish(number: Size, stars: Int) {

@@ -2,9 +2,9 @@
 import icons { Icon }
 import ../rules/kinship { Tie }
 import ../rules/speech
+import ../state/dialogs
 import ../state/hand
 import ../state/landmarks { Landmark }
-import ../state/lookup
 import ../state/party
 import ../state/route
 import ../state/talk
@@ -81,7 +81,7 @@ view Guest(tie: Tie) {
 }
 
 view FamilyButton() {
-  <button on.click={lookup.show(:family)}><Icon name={icons.users}/>"Family"</button>
+  <button on.click={dialogs.open(:family)}><Icon name={icons.users}/>"Family"</button>
 }
 
 view TreeButton() {

@@ -1,6 +1,4 @@
-.help { width: min(820px, 94vw); max-width: none; background: var(--paper); color: var(--ink) }
-header { display: flex; align-items: center; justify-content: space-between; gap: 12px }
-h2 { margin: 0; color: var(--wine); font: 700 1.6rem var(--font-heading) }
+.help { --dialog-width: 820px }
 h3 { margin: 14px 0 4px; font: 700 1.1rem var(--font-heading) }
 p { margin: 0 }
 p + p { margin-top: 6px }

@@ -1,14 +1,10 @@
-import widgets/dialog
 import widgets/shortcuts
 import ../state/commands
 import ../state/wording
+import ./dialog_frame { TitledFrame }
 
 pub view Help() {
-  <dialog.Dialog class="help" aria-label="How to play" on.close={commands.close_help()}>
-    <header>
-      <h2>"How to play"</h2>
-      <button autofocus on.click={commands.close_help()}>"Back to the table"</button>
-    </header>
+  <TitledFrame dialog={:help} title="How to play" way_out="Back to the table" class="help">
     <ColorsBox/>
     <div class="sections">
       <section>
@@ -54,7 +50,7 @@ pub view Help() {
       </section>
       <section><h3>"Keys"</h3><shortcuts.Sheet commands={commands.all}/></section>
     </div>
-  </dialog.Dialog>
+  </TitledFrame>
 }
 
 view ColorsBox() {

@@ -1,13 +1,13 @@
 // Every dish that has been delivered, and what has become of its note.
 import fields
 import extra/data_table
-import widgets/dialog
 import ../rules/errands
 import ../rules/notes
-import ../state/lookup
+import ../state/dialogs
 import ../state/meal
 import ../state/party
 import ../state/post
+import ./dialog_frame { TitledFrame }
 import ./dishes { DishIcon }
 import ./errand_card { NoteStars, Stars }
 
@@ -28,8 +28,7 @@ pub view NotesList() {
   ]
   live table = data_table.table(@deliveries, delivery => "{delivery.number}", @columns)
 
-  <dialog.Dialog class="notes-list" aria-label="Your notes" on.close={lookup.close()}>
-    <header><h2>"Your notes"</h2><button on.click={lookup.close()}>"Close"</button></header>
+  <TitledFrame dialog={:notes} title="Your notes" class="notes-list">
     if @dishes.is_empty() {
       <p>
         "There's nothing to pick up yet. Whoever takes a dish will write a note for you to carry."
@@ -44,7 +43,7 @@ pub view NotesList() {
       </data_table.Table>
       if @table.page_count > 1 { <data_table.Footer table={@table}/> }
     }
-  </dialog.Dialog>
+  </TitledFrame>
 }
 
 view Cell(delivery: Delivery, field: Str) {
@@ -76,7 +75,7 @@ view NoteStatus(number: Size) {
     <button
       class="small"
       on.click={
-        lookup.close()
+        dialogs.close(:notes)
         post.pick_up(number)
       }
     >
