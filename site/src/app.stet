@@ -15,6 +15,7 @@ import ./views/finale { FinalToast }
 import ./views/guest_card { GuestCard }
 import ./views/guest_search { GuestSearch }
 import ./views/help { Help }
+import ./views/note_card { NoteCard }
 import ./views/notes_list { NotesList }
 import ./views/overview { Overview }
 import ./views/stage { Stage }
@@ -34,7 +35,13 @@ view Page() {
     <Header/>
     <Stage/>
     <Overview/>
-    <div class="cards"><ErrandCard/><GuestCard/></div>
+    <div class="cards">
+      match hand.job {
+        :errand => <ErrandCard/>
+        :note(note) => <NoteCard note={note} key={note.number}/>
+      }
+      <GuestCard/>
+    </div>
 
     // The meal may have gone on in another tab since she stood for the toast.
     if dialogs.is_open(:toast) and meal.is_meal_over { <FinalToast/> }

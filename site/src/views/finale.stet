@@ -5,8 +5,8 @@ import ../state/meal
 import ../state/party
 import ./dialog_frame { Frame }
 import ./dishes { DishIcon }
-import ./errand_card { Stars }
 import ./face { Avatar }
+import ./stars { DishStars }
 
 pub view FinalToast() {
   live earned = meal.progress.earned
@@ -45,6 +45,6 @@ view ServedDish(number: Size, stars: Int) {
     <div class="picture"><Avatar person={@guest}/><DishIcon dish={errands.dish_for(number)}/></div>
     <b>{@guest.full_name()}</b>
     <small>{party.reunion.relation(@target)}</small>
-    <Stars count={stars}/>
+    <DishStars count={stars}/>
   </li>
 }

@@ -9,7 +9,7 @@ import ../state/party
 import ../state/post
 import ./dialog_frame { TitledFrame }
 import ./dishes { DishIcon }
-import ./errand_card { NoteStars, Stars }
+import ./stars { DishStars, NoteStars }
 
 // The cells work out the rest, so a long meal costs no more than the page that's showing.
 data Delivery { number: Size, stars: Int }
@@ -57,7 +57,7 @@ view Cell(delivery: Delivery, field: Str) {
       guest = errands.target_of(party.reunion, delivery.number)
       "{party.reunion.person(guest).full_name()}"
     }
-    "stars" => <Stars count={delivery.stars}/>
+    "stars" => <DishStars count={delivery.stars}/>
     else => <NoteStatus number={delivery.number}/>
   }
 }
