@@ -1,10 +1,11 @@
-// The proofs stop at `Progress.offer`, so these check whom the page takes for the target.
+// The proofs stop at `Progress.offer`, so these check whom the page takes for the target, and what
+// it saves, in one tab or two.
 import test_tabs { css }
 import ../rules/errands
 import ../rules/reunion { generate }
 import ../testing/lookalikes { lookalikes }
-import ../testing/readings { marked_seats, reply, stars_drawn, stars_label }
-import ../testing/steps { go_to_seat, offer, open_at_errand }
+import ../testing/readings { marked_seats, reply, saved, stars_drawn, stars_label }
+import ../testing/steps { go_to_seat, offer, open_at_errand, open_wide }
 
 with test_tabs
 
@@ -70,4 +71,57 @@ test "after a reload, a guest who gave directions and then refused the dish give
   expect reply(tab)
     == "“You want my nephew, a few chairs to the left. Ask my sister Esme. He's her son.”"
   expect stars_drawn(tab) == 2 and stars_label(tab) == "2 of 3 stars"
+}
+
+test "progress outlasts a reload, is shared with another tab, and is kept for each family" {
+  tab = open_wide()
+  other = open_wide()
+  tab.click("Rory Honey")
+  tab.click("Hand over the bread")
+  tab.reload()
+  expect stars_label(tab) == "2 of 3 stars" and stars_label(other) == "2 of 3 stars"
+  tab.visit("/?family=2")
+  expect stars_label(tab) == "3 of 3 stars"
+}
+
+test "a save that skips ahead, or a family that isn't a number, starts afresh" {
+  tab = open_wide()
+  tab.store(:local, "meals", `{"by_seed":[[1,{"errand":5,"earned":[]}]]}`)
+  tab.visit("/?family=nonsense")
+  expect tab.is_visible("Errand 1 of 8") and tab.is_visible("Liam Mensah")
+}
+
+test "two tabs share one score, and the dish earns its stars once" {
+  (tab, other) = (open_wide(), open_wide())
+  tab.click("Rory Honey")
+  other.click("Xavi Kovac")
+  tab.click("Ask the way")
+  other.click("Ask the way")
+  tab.click("Liam Mensah")
+  other.click("Liam Mensah")
+  tab.click("Hand over the bread")
+  other.press("g")
+  other.click("Next errand")
+  expect tab.is_visible("Errand 2 of 8")
+  expect saved(tab, "meals")
+    == `{"by_seed":[[1,{"errand":1,"earned":[2],"asked":[],"refused":[]}]]}`
+}
+
+test "a tab that has fallen behind can't complete a later errand with an earlier one's guest" {
+  tab = open_wide()
+  tab.click("Liam Mensah")
+  later = `{"by_seed":[[1,{"errand":1,"earned":[2],"asked":[],"refused":[]}]]}`
+  tab.store(:local, "meals", later, is_heard: false)
+  tab.click(each("Hand over the bread", "Ask the way"))
+  expect saved(tab, "meals") == later and tab.is_visible("Errand 2 of 8")
+}
+
+test "going on to a late errand keeps every star, in this family and in others" {
+  tab = open_wide()
+  other_family = `[2,{"errand":1,"earned":[1],"asked":[5],"refused":[6]}]`
+  earned = `"earned":[1,2,3,1,2,3,1,2,3,1,2,1]`
+  tab.store(:local, "meals", `{"by_seed":[` + other_family + `,[1,{"errand":11,` + earned + `}]]}`)
+  tab.click("Next errand")
+  expect saved(tab, "meals")
+    == `{"by_seed":[` + other_family + `,[1,{"errand":12,` + earned + `,"asked":[],"refused":[]}]]}`
 }

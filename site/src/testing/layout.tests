@@ -18,3 +18,17 @@ pub fn is_in_window(tab: BrowserTab, box: BoundingBox) -> Bool {
 pub fn chosen_head(tab: BrowserTab) -> List<BoundingBox> {
   tab.bounding_boxes(css(".place.chosen :is(.skin, .hair)"))
 }
+
+pub fn is_phone(tab: BrowserTab) -> Bool { tab.bounding_box(css("main")).width < 760.0 }
+
+// How many of these parts of the card are cut off by an edge, or covered by the guest's buttons.
+// The cards only scroll together, and so have an edge of their own, on a phone.
+pub fn unreadable(tab: BrowserTab, parts: Str) -> Int {
+  edges =
+    tab.bounding_boxes(css(if is_phone(tab) { "main, .cards, .errand" } else { "main, .errand" }))
+  covers = tab.bounding_boxes(css(".overview, .choices"))
+  tab.bounding_boxes(css(".errand :is({parts})")).count(
+    part => edges.any(edge => not is_inside(part, edge))
+      or covers.any(cover => cover.overlaps(part))
+  )
+}

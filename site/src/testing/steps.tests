@@ -2,6 +2,13 @@
 // they do on the page.
 import test_tabs { BrowserTab, open_tab }
 
+// A new game of family 1, in a window that shows the player's close family.
+pub fn open_wide() -> BrowserTab {
+  tab = open_tab("/")
+  tab.resize(1400, 840)
+  tab
+}
+
 // Walks take no time in this tab.
 pub fn open_at_errand(family: Int, number: Int) -> BrowserTab {
   tab = open_tab("/?family={family}")

@@ -3,13 +3,12 @@
 // Umar's.
 import test_tabs { BrowserTab, css, open_tab, wait }
 import ../testing/readings { reply }
-import ../testing/steps { go_to_guest, go_to_seat }
+import ../testing/steps { go_to_guest, go_to_seat, open_wide }
 
 with test_tabs
 
 fn talking_to(name: Str) -> BrowserTab {
-  tab = open_tab("/")
-  tab.resize(1400, 840)
+  tab = open_wide()
   tab.click(name)
   tab
 }

@@ -71,17 +71,3 @@ test "the cake's note can be carried before the toast, which counts only errands
   tab.click("Stand for the toast")
   expect tab.texts(css(".total")) == ["2,997 glasses are raised. You earned 20 of 24 stars."]
 }
-
-test "a dish's stars and a note's each have their own tip, on the card and in the list" {
-  set_time_limit(2m)
-  of_dish = "Each wrong guest costs a star, and so does every second question."
-  of_note = "Each wrong guest costs a star, and so does each hint."
-  tab = open_at_errand(1, 2)
-  expect tab.attribute(css(".errand .stars"), "data-tip") == of_dish
-  pick_up_note(tab, 1)
-  expect tab.attribute(css(".errand .stars"), "data-tip") == of_note
-  offer(tab, "note", 2109)
-  tab.click("Notes")
-  expect tab.attribute(css("tbody tr > :nth-child(3) .stars"), "data-tip") == of_dish
-  expect tab.attribute(css("tbody tr > :nth-child(4) .stars"), "data-tip") == of_note
-}

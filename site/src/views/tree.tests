@@ -3,7 +3,7 @@ import ../rules/family { Family }
 import ../rules/kinship
 import ../rules/reunion { Reunion, generate }
 import ../testing/readings { marked_seats, stars_drawn }
-import ../testing/steps { go_to_seat, offer, open_at_errand, open_with_note }
+import ../testing/steps { go_to_seat, offer, open_at_errand, open_wide, open_with_note }
 
 with test_tabs
 
@@ -72,8 +72,7 @@ fn nearest_shared(party: Reunion, guest: Id) -> Int? {
 }
 
 test "a face on the tree hangs above its own seat, and a parent's hangs higher" {
-  tab = open_tab("/")
-  tab.resize(1400, 840)
+  tab = open_wide()
   tab.click("Zoom out")
   wait(1s)
 
@@ -89,8 +88,7 @@ test "a face on the tree hangs above its own seat, and a parent's hangs higher" 
 
 // A curve starts between two parents' seats and ends at a child's. Seats count from 0 here.
 test "the route from Jade to her aunt Esme goes through their parents' branches" {
-  tab = open_tab("/")
-  tab.resize(1400, 840)
+  tab = open_wide()
   tab.click("Zoom out")
   wait(1s)
   tab.click("Esme Honey")
