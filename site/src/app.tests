@@ -1,6 +1,6 @@
 import test_tabs { BrowserTab, css, open_tab, wait }
 import ./rules/reunion { generate }
-import ./testing/readings { heading }
+import ./testing/readings { heading, reply, stars_drawn }
 import ./testing/steps { go_to_guest, go_to_seat, skip_to_errand }
 
 with test_tabs
@@ -21,6 +21,27 @@ test "the page opens at the player's seat, with a card for each of her neighbors
 test "family 137353 opens with guests to both sides of the player" {
   names = open_tab("/?family=137353").texts(css(".first-name"))
   expect names.find("You") == names.size / 2
+}
+
+test "the README's first dish goes as it says" {
+  tab = open_tab("/")
+  expect tab.is_visible("You're Jade Honey, and everyone here is family.")
+  expect heading(tab) == "Take the bread to your first cousin" and tab.is_visible("You have 9.")
+  expect tab.texts(css(".details li")) == ["is wearing blue 2 left", "has a Roman nose 1 left"]
+  expect tab.texts(css(".first-name")).join(" ").contains("Liam You Rory")
+
+  tab.click("Rory Honey")
+  expect tab.is_visible("Your father")
+  tab.click("Ask the way")
+  expect reply(tab)
+    == "“You want my nephew, a few chairs to the left. Ask my sister Esme. He's her son.”"
+
+  tab.click("Liam Mensah")
+  expect tab.is_visible("Your first cousin")
+  expect tab.has_text(css(".looks"), "In blue.") and tab.has_text(css(".looks"), "a Roman nose")
+  tab.click("Hand over the bread")
+  expect tab.is_visible("Liam Mensah, your first cousin, has the bread.") and stars_drawn(tab) == 3
+  expect tab.texts(css(".errand footer button")) == ["Carry Liam's note", "Next errand"]
 }
 
 test "the first errand can be played from the keyboard" {
