@@ -11,7 +11,7 @@ pub type Reunion {
   pub readonly family: Family,
   pub readonly seating: Seating,
   pub readonly player: Id,
-  // All the things that each guest is to the player, with the closest first.
+  // All that each guest is to the player, with the closest first. `relation` gives that.
   pub readonly relations: List<List<Text>>,
 }
   claim @seating.seat_of.size == @family.size() and @relations.size == @family.size()
